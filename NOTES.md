@@ -1,0 +1,20 @@
+# Notes
+
+## Open questions about the spec
+- **How may the cap be reshaped?** The spec only says that the height changes and the width doesn't.
+  The draft is stretched evenly, at right angles to the line between its underarm ends. So the seam
+  below each notch changes its shape too, and the notch is then marked again at its distance.
+- **How are notches given?** As two distances along the seam, one from each underarm end. They hold
+  for the armhole and the cap alike, so the two can't disagree.
+- **May the ease be zero or negative?** The spec says that a cap is "usually" longer, so yes.
+- **Is touching the same as crossing?** It's taken to be, since such a piece can't be cut out.
+- **What about an armhole that crosses itself?** It's taken as an impossible shape, and refused.
+
+## Rules that must always hold
+1. The cap I get measures my armhole plus my ease, within my tolerance.
+2. My sleeve's width doesn't change: both underarm ends stay where I drew them.
+3. The cap's height is one that I allowed.
+4. My notches meet when I sew: each is at its distance from its own underarm end, and all of the
+   ease is between them.
+5. I never get a cap that crosses itself.
+6. If an allowed height fits, I get a cap. If I'm refused, I'm told the true reason and get no curve.
