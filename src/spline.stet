@@ -1,0 +1,39 @@
+// Cubic Bézier splines in the plane.
+import vectors { Vec2 }
+
+pub type Point = Vec2<F64>
+
+// A cubic Bézier curve. It runs from `start` to `end`, and is pulled toward its two handles.
+pub data Segment { start: Point, start_handle: Point, end_handle: Point, end: Point }
+
+// A starting point, and then two handles and an end for each segment, as in an SVG path.
+pub data Spline { points: List<Point> } where points.size >= 4 and points.size % 3 == 1
+
+pub fn Segment.points(self) -> [Point; 4] { [@start, @start_handle, @end_handle, @end] }
+
+// Cuts the segment where its parameter is 1/2, by de Casteljau's method.
+pub fn Segment.halves(self) -> (Segment, Segment) {
+  first = (@start + @start_handle) / 2
+  second = (@start_handle + @end_handle) / 2
+  third = (@end_handle + @end) / 2
+  before = (first + second) / 2
+  after = (second + third) / 2
+  middle = (before + after) / 2
+
+  (
+    Segment { start: @start, start_handle: first, end_handle: before, end: middle },
+    Segment { start: middle, start_handle: after, end_handle: third, end: @end },
+  )
+}
+
+pub fn Spline.start(self) -> Point { @points[0] }
+pub fn Spline.end(self) -> Point { @points[@points.size - 1] }
+
+pub fn Spline.segments(self) -> List<Segment> {
+  List.filled_by(@points.size / 3, index => Segment {
+    start: @points[3 * index],
+    start_handle: @points[3 * index + 1],
+    end_handle: @points[3 * index + 2],
+    end: @points[3 * index + 3],
+  })
+}
