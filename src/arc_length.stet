@@ -39,11 +39,45 @@ pub fn measure(curve: Spline, within: F64 = 0.0) -> Length {
   total(segments.map(segment => measure_segment(segment, within / F64(segments.size))))
 }
 
+// Returns the point that's `distance` along the curve from its start, or none if the curve ends
+// first.
+pub fn point_along(curve: Spline, distance: F64) -> Point? {
+  require distance >= 0
+
+  var left = distance
+  for segment in curve.segments() {
+    length = measure_segment(segment, 0).estimate()
+    if left <= length { return point_in_segment(segment, left) }
+    left -= length
+  }
+
+  none
+}
+
+// Keeps halving the segment, and goes on in the half that holds the point.
+fn point_in_segment(segment: Segment, distance: F64) -> Point {
+  var legs = Legs.of(segment), passed = Point.zero(), left = distance
+  var within = legs.closest_gap()
+  for _ in 0..max_halvings {
+    (first, second) = legs.halves()
+    within /= 2
+    length = first.measure(within, max_halvings).estimate()
+    if left <= length {
+      legs = first
+    } else {
+      legs = second
+      passed += first.chord()
+      left -= length
+    }
+  }
+
+  segment.start + passed
+}
+
 fn measure_segment(segment: Segment, within: F64) -> Length {
   legs = Legs.of(segment)
-  polygon = legs.bounds().high
-  length = legs.measure(max(within, polygon * finest_share + smallest_length), max_halvings)
-  rounding = polygon * rounding_share + smallest_length
+  length = legs.measure(max(within, legs.closest_gap()), max_halvings)
+  rounding = legs.bounds().high * rounding_share + smallest_length
   Length { low: length.low - rounding, high: length.high + rounding }
 }
 
@@ -64,6 +98,8 @@ fn Legs.chord(self) -> Point { @first + @second + @third }
 fn Legs.bounds(self) -> Length {
   Length { low: @chord().length(), high: @first.length() + @second.length() + @third.length() }
 }
+
+fn Legs.closest_gap(self) -> F64 { @bounds().high * finest_share + smallest_length }
 
 fn Legs.halves(self) -> (Legs, Legs) {
   before = (@first + @second) / 4

@@ -1,3 +1,4 @@
+import vectors { vec2 }
 import ./model { Scribble, curve }
 
 fn expect_length(shape: Spline, truth: F64) {
@@ -39,4 +40,23 @@ test "the bounds hold the model's length, and are as close as asked" (scribble: 
   // The model's chords cut corners, so it falls a little short.
   expect length.low - 1e-5 <= model.length(scribble.curve()) <= length.high + 1e-11
   expect length.high - length.low <= within + 1e-10
+}
+
+test "a distance is walked from either end, and around a corner" {
+  corner = curve([(0, 0), (0, 0), (1, 0), (10, 0), (10, 5), (10, 5), (10, 5)])
+  expect point_along(corner, 0) == vec2(0.0, 0.0)
+  expect point_along(corner, 4) is some(point) and (point - vec2(4.0, 0.0)).length() < 1e-12
+  expect point_along(corner, 12) is some(point) and (point - vec2(10.0, 2.0)).length() < 1e-12
+  expect point_along(corner.reversed(), 6) is some(point)
+    and (point - vec2(9.0, 0.0)).length() < 1e-12
+  expect point_along(corner, 15.001) is none
+}
+
+type Percent = Int where 0 <= it < 100
+
+test "a point along a curve is where the model walks to" (scribble: Scribble, percent: Percent) {
+  shape = scribble.curve()
+  distance = model.length(shape) * F64(percent) / 100
+  expect point_along(shape, distance) is some(point)
+    and (point - model.point_along(shape, distance)).length() < 1e-5
 }

@@ -43,3 +43,16 @@ pub fn length(shape: Spline) -> F64 {
   for at in 1..points.size { sum += (points[at] - points[at - 1]).length() }
   sum
 }
+
+// Walks along the samples. If the curve ends first, this is its end.
+pub fn point_along(shape: Spline, distance: F64) -> Point {
+  points = samples(shape)
+  var left = distance
+  for at in 1..points.size {
+    step = points[at] - points[at - 1]
+    if left < step.length() { return points[at - 1] + step * (left / step.length()) }
+    left -= step.length()
+  }
+
+  points[points.size - 1]
+}

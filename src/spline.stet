@@ -28,6 +28,7 @@ pub fn Segment.halves(self) -> (Segment, Segment) {
 
 pub fn Spline.start(self) -> Point { @points[0] }
 pub fn Spline.end(self) -> Point { @points[@points.size - 1] }
+pub fn Spline.reversed(self) -> Spline { Spline { points: @points.reversed() } }
 
 pub fn Spline.segments(self) -> List<Segment> {
   List.filled_by(@points.size / 3, index => Segment {
