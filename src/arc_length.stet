@@ -86,11 +86,8 @@ fn measure_segment(segment: Segment, within: F64) -> Length {
 data Legs { first: Point, second: Point, third: Point }
 
 fn Legs.of(segment: Segment) -> Legs {
-  Legs {
-    first: segment.start_handle - segment.start,
-    second: segment.end_handle - segment.start_handle,
-    third: segment.end - segment.end_handle,
-  }
+  [first, second, third] = segment.legs()
+  Legs { first, second, third }
 }
 
 fn Legs.chord(self) -> Point { @first + @second + @third }

@@ -56,3 +56,47 @@ pub fn point_along(shape: Spline, distance: F64) -> Point {
 
   points[points.size - 1]
 }
+
+// This may miss a small loop. Long chords can also cut across a near miss, so short ones confirm
+// it.
+pub fn crosses(shape: Spline) -> Bool {
+  [150, 10_000].all(per_segment => chords_cross(samples(shape, per_segment), _ => true))
+}
+
+// This looks closely, in one place.
+pub fn crosses_near(shape: Spline, place: Point) -> Bool {
+  chords_cross(samples(shape, 50_000), point => (point - place).length() < 0.002)
+}
+
+// Returns whether the curve turns back there to within half a degree, so that its two sides touch.
+pub fn folds_near(shape: Spline, place: Point) -> Bool {
+  points = samples(shape, 50_000)
+  for at in 1..points.size - 1 {
+    (back, on) = (points[at - 1] - points[at], points[at + 1] - points[at])
+    angle = back.cross(on).abs().atan2(back.dot(on))
+    if (points[at] - place).length() < 0.002 and angle.to_degrees() < 0.5 { return true }
+  }
+
+  false
+}
+
+// Tries every pair of the chords that end at a chosen point.
+fn chords_cross(points: [Point], is_chosen: fn(Point) -> Bool) -> Bool {
+  var ends = List<Int>()
+  for one in 1..points.size {
+    if not is_chosen(points[one]) { continue }
+    for other in ends {
+      (a, b, c, d) = (points[one - 1], points[one], points[other - 1], points[other])
+      if other < one - 1 and straddles(a, b, c, d) and straddles(c, d, a, b) { return true }
+    }
+
+    ends.push(one)
+  }
+
+  false
+}
+
+// Returns whether c and d are on opposite sides of the line through a and b.
+fn straddles(a: Point, b: Point, c: Point, d: Point) -> Bool {
+  (b - a).cross(c - a) * (b - a).cross(d - a) < 0
+}

@@ -11,6 +11,11 @@ pub data Spline { points: List<Point> } where points.size >= 4 and points.size %
 
 pub fn Segment.points(self) -> [Point; 4] { [@start, @start_handle, @end_handle, @end] }
 
+// Returns the three sides of the control polygon, in order.
+pub fn Segment.legs(self) -> [Point; 3] {
+  [@start_handle - @start, @end_handle - @start_handle, @end - @end_handle]
+}
+
 // Cuts the segment where its parameter is 1/2, by de Casteljau's method.
 pub fn Segment.halves(self) -> (Segment, Segment) {
   first = (@start + @start_handle) / 2

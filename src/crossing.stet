@@ -1,0 +1,118 @@
+// Finds where a spline crosses or touches itself.
+//
+// Two facts clear most of a curve at once. A part that always advances in one direction can't meet
+// itself, and two parts can't meet if a line separates their control points. Whatever they don't
+// clear is halved and tried again, so the answer doesn't depend on where samples happen to fall.
+import vectors { vec2 }
+import ./spline { Point, Segment, Spline }
+
+// These two are shares of the curve's size. Parts that come closer than `touching_gap` touch. A
+// loop that's smaller than `speck` is ignored, such as one made by a handle that another program
+// rounded. `speck` has to be much the larger, or a curve would touch itself across a short part.
+const touching_gap = 1e-9
+const speck = 1e-6
+
+// A turn that's within about this many radians of straight back is a fold.
+const fold_angle = 1e-9
+
+// Consecutive segments of the curve, or a piece of one.
+data Part { segments: List<Segment> } where segments.size > 0
+
+// Returns a point where the curve meets itself, or none if it doesn't.
+pub fn find(curve: Spline) -> Point? {
+  size = Part { segments: curve.segments() }.extent()
+  if size == 0 { return none }
+
+  unit_curve = Spline { points: curve.points.map(point => (point - curve.start()) / size) }
+  segments = unit_curve.segments().filter(segment => Part { segments: [segment] }.extent() > speck)
+  if segments.is_empty() { return none }
+
+  meeting = try find_within(Part { segments })
+  curve.start() + meeting * size
+}
+
+fn find_within(part: Part) -> Point? {
+  if part.extent() <= speck or part.advances_along(part.heading()) { return none }
+
+  (first, second) = part.halves()
+  find_within(first) else find_within(second) else find_across_joint(first, second)
+}
+
+// `before` ends where `after` starts, and that doesn't count as a meeting.
+fn find_across_joint(before: Part, after: Part) -> Point? {
+  heading = (before.heading() + after.heading()).normalize_or_zero()
+  if before.advances_along(heading) and after.advances_along(heading) { return none }
+  if max(before.extent(), after.extent()) <= speck { return none }
+
+  if before.extent() >= after.extent() {
+    (far, near) = before.halves()
+    find_between(far, after) else find_across_joint(near, after)
+  } else {
+    (near, far) = after.halves()
+    find_between(before, far) else find_across_joint(before, near)
+  }
+}
+
+fn find_between(one: Part, other: Part) -> Point? {
+  if are_apart(one, other) { return none }
+
+  (larger, smaller) = if one.extent() >= other.extent() { (one, other) } else { (other, one) }
+  if larger.extent() <= touching_gap { return larger.segments[0].start }
+
+  (first, second) = larger.halves()
+  find_between(first, smaller) else find_between(second, smaller)
+}
+
+// Looking across each part's own heading is what quickly clears two that run close side by side.
+fn are_apart(one: Part, other: Part) -> Bool {
+  axes = [
+    vec2(1.0, 0.0),
+    vec2(0.0, 1.0),
+    one.heading().perpendicular(),
+    other.heading().perpendicular(),
+  ]
+  axes.any(axis => {
+    (one_low, one_high) = one.shadow_on(axis)
+    (other_low, other_high) = other.shadow_on(axis)
+    other_low - one_high > touching_gap or one_low - other_high > touching_gap
+  })
+}
+
+// Returns the range that the control points cover along an axis. The curve stays inside it.
+fn Part.shadow_on(self, axis: Point) -> (F64, F64) {
+  var low = F64.infinity(), high = -F64.infinity()
+  for segment in @segments {
+    for point in segment.points() {
+      low = min(low, point.dot(axis))
+      high = max(high, point.dot(axis))
+    }
+  }
+
+  (low, high)
+}
+
+fn Part.extent(self) -> F64 {
+  (left, right) = @shadow_on(vec2(1.0, 0.0))
+  (bottom, top) = @shadow_on(vec2(0.0, 1.0))
+  max(right - left, top - bottom)
+}
+
+fn Part.heading(self) -> Point {
+  (@segments[@segments.size - 1].end - @segments[0].start).normalize_or_zero()
+}
+
+fn Part.advances_along(self, heading: Point) -> Bool {
+  @segments.all(segment => {
+    segment.legs().all(leg => leg == Point.zero() or leg.dot(heading) > leg.length() * fold_angle)
+  })
+}
+
+fn Part.halves(self) -> (Part, Part) {
+  if @segments.size == 1 {
+    (first, second) = @segments[0].halves()
+    return (Part { segments: [first] }, Part { segments: [second] })
+  }
+
+  middle = @segments.size / 2
+  (Part { segments: copy @segments[..middle] }, Part { segments: copy @segments[middle..] })
+}
