@@ -100,3 +100,14 @@ fn chords_cross(points: [Point], is_chosen: fn(Point) -> Bool) -> Bool {
 fn straddles(a: Point, b: Point, c: Point, d: Point) -> Bool {
   (b - a).cross(c - a) * (b - a).cross(d - a) < 0
 }
+
+pub fn height(shape: Spline) -> F64 {
+  start = shape.points[0]
+  line = shape.points[shape.points.size - 1] - start
+  var highest = 0.0
+  for point in samples(shape) {
+    highest = max(highest, line.cross(point - start).abs() / line.length())
+  }
+
+  highest
+}
