@@ -1,0 +1,83 @@
+// Fits a cap to its armhole. The search proposes a height, and the curve at that height is then
+// measured again, as closely as it can be, before it's accepted.
+import ./arc_length { Length }
+import ./cap
+import ./refusal { Miss, Refusal }
+import ./request { Request }
+import ./search
+import ./spline { Spline }
+
+pub data Fit {
+  cap: Spline,
+  height: F64,
+  armhole_length: F64,
+  cap_length: F64,
+  error: F64,  // This is the cap's length, less the armhole's and the ease.
+}
+
+// The search aims well inside the tolerance, which leaves room for its own quick measurements.
+const share_of_tolerance = 0.1
+
+// A height that's under this share of a cap's width or length is put down to rounding.
+const rounding_share = 1e-9
+
+// The square of anything much narrower would be lost.
+const smallest_width = 1e-100
+
+pub fn fit(request: Request) -> Fit {
+  armhole = measure_armhole(request.armhole)
+  (height, curve) = propose(request, armhole.estimate() + request.ease)
+  length = arc_length.measure(curve)
+  check_length(request, height, length, armhole)
+
+  // Far from the origin, coordinates can be too coarse to hold the height that was chosen.
+  is_at_height = (cap.height(curve) - height).abs() <= length.high * rounding_share
+  if not is_at_height { fail Refusal.beyond_precision }
+
+  Fit {
+    cap: curve,
+    height,
+    armhole_length: armhole.estimate(),
+    cap_length: length.estimate(),
+    error: length.estimate() - armhole.estimate() - request.ease,
+  }
+}
+
+fn measure_armhole(pieces: [Spline]) -> Length {
+  arc_length.total(pieces.map(piece => arc_length.measure(piece)))
+}
+
+// Returns the allowed height that comes nearest to the target length, and the cap at that height.
+fn propose(request: Request, target: F64) -> (F64, Spline) {
+  draft = request.cap
+  if cap.width(draft) < smallest_width { fail Refusal.no_width }
+
+  draft_height = cap.height(draft)
+  if draft_height <= cap.width(draft) * rounding_share { fail Refusal.flat_draft }
+
+  aim = request.tolerance * share_of_tolerance
+  height = search.best_height(request.cap_height, aim, tried => {
+    arc_length.measure(cap.stretched(draft, tried / draft_height), within: aim).estimate() - target
+  })
+
+  (height, cap.stretched(draft, height / draft_height))
+}
+
+// Passes only if the cap fits wherever in their bounds the two true lengths are, and calls it too
+// short or too long only if it surely is.
+fn check_length(request: Request, height: F64, length: Length, armhole: Length) {
+  least_error = length.low - armhole.high - request.ease
+  most_error = length.high - armhole.low - request.ease
+  if -request.tolerance <= least_error and most_error <= request.tolerance { return }
+
+  miss = Miss { height, length: length.estimate(), target: armhole.estimate() + request.ease }
+  if height == request.cap_height.max and most_error < -request.tolerance {
+    fail Refusal.too_short(miss)
+  }
+
+  if height == request.cap_height.min and least_error > request.tolerance {
+    fail Refusal.too_long(miss)
+  }
+
+  fail Refusal.beyond_precision
+}

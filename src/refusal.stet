@@ -1,0 +1,33 @@
+// The reasons for not fitting a cap, and their words.
+
+pub type Refusal = no_width | flat_draft | too_short(Miss) | too_long(Miss) | beyond_precision
+
+// How the cap measures at the end of the allowed range that comes nearest.
+pub data Miss { height: F64, length: F64, target: F64 }
+
+pub fn Refusal.message(self) -> Text {
+  match self {
+    :no_width => "the cap's underarm ends are at the same point, so the sleeve has no width"
+    :flat_draft => "the draft cap is a straight line, so there's no curve to reshape"
+    :too_short(miss) => miss.message("greatest", "short")
+    :too_long(miss) => miss.message("least", "long")
+    :beyond_precision =>
+      "the tolerance is finer than a pattern of this size and position can be measured or written"
+  }
+}
+
+fn Miss.message(self, which_height: Str, how: Str) -> Text {
+  "no allowed height fits: at the {which_height}, {@height}, the cap measures {figure(@length)}, "
+    + "which is {figure((@length - @target).abs())} too {how} for the armhole plus ease, "
+    + figure(@target)
+}
+
+// Rounds to three places, or to three digits if those would show less.
+fn figure(number: F64) -> Text {
+  if number == 0 or number.abs() >= 0.1 { return "{number.round_to(3)}" }
+
+  places = 2 - number.abs().log10().floor().to_int_clamped(-98, 0)
+  number.to_fixed(places)
+}
+
+expect figure(0) == "0" and figure(-12.34567) == "-12.346" and figure(0.000012345678) == "0.0000123"

@@ -1,0 +1,17 @@
+// What the patternmaker asks for. Every length is in the same unit, whichever they choose.
+import ./spline { Spline }
+
+// Lengths are squared, which would overflow for numbers much larger than these.
+pub type Number = F64 where -1e100 <= it <= 1e100, "must be from -1e100 to 1e100"
+pub type Distance = F64 where 0 <= it <= 1e100, "must be from 0 to 1e100"
+pub type Tolerance = F64 where 0 < it <= 1e100, "must be above 0, and at most 1e100"
+
+pub data HeightRange { min: Distance, max: Distance } where min <= max, "min is above max"
+
+pub data Request {
+  armhole: List<Spline>,  // It has a piece for each part of the garment that it crosses.
+  cap: Spline,            // It runs from the front underarm to the back one.
+  ease: Number,
+  tolerance: Tolerance,
+  cap_height: HeightRange,
+}
