@@ -1,4 +1,4 @@
-// Finds where a spline crosses or touches itself.
+// Finds where a spline crosses or touches itself. Folding straight back counts as touching.
 //
 // Two facts clear most of a curve at once. A part that always advances in one direction can't meet
 // itself, and two parts can't meet if a line separates their control points. Whatever they don't
@@ -12,8 +12,8 @@ import ./spline { Point, Segment, Spline }
 const touching_gap = 1e-9
 const speck = 1e-6
 
-// A turn that's within about this many radians of straight back is a fold.
-const fold_angle = 1e-9
+// A cusp, or a corner that's sharper than twice this many radians (0.4 degrees), is a fold.
+const fold_angle = 0.0035
 
 // Consecutive segments of the curve, or a piece of one.
 data Part { segments: List<Segment> } where segments.size > 0
@@ -42,7 +42,12 @@ fn find_within(part: Part) -> Point? {
 fn find_across_joint(before: Part, after: Part) -> Point? {
   heading = (before.heading() + after.heading()).normalize_or_zero()
   if before.advances_along(heading) and after.advances_along(heading) { return none }
-  if max(before.extent(), after.extent()) <= speck { return none }
+
+  // Only a fold or a tiny hook is still unclear at this size, and a hook doesn't turn the heading.
+  if max(before.extent(), after.extent()) <= speck {
+    is_fold = before.heading().dot(after.heading()) < -0.9
+    return if is_fold { after.segments[0].start } else { none }
+  }
 
   if before.extent() >= after.extent() {
     (far, near) = before.halves()

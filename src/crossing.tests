@@ -74,21 +74,16 @@ test "a handle that's rounded to just behind its end is clear" {
   expect_clear(curve([(0, 0), (0, 3), (2, 5), (5, 5), (5 - 1e-12, 5), (9, 3), (9, 0)]))
 }
 
-test "two arches a hair apart are clear" {
+// Goes over an arch, turns around within `reach`, and comes back a hair above it.
+fn there_and_back(reach: F64) -> Spline {
   hair = 1e-6
-  expect_clear(curve([
-    (0, 0),
-    (1, 1),
-    (2, 1),
-    (3, 0),
-    (3, 0),
-    (3, hair),
-    (3, hair),
-    (2, 1 + hair),
-    (1, 1 + hair),
-    (0, hair),
-  ]))
+  there = curve([(0, 0), (1, 1), (2, 1), (3, 0), (3 + reach, -reach), (3 + reach, hair), (3, hair)])
+  back = curve([(3, hair), (2, 1 + hair), (1, 1 + hair), (0, hair)])
+  Spline { points: there.points + back.points[1..] }
 }
+
+test "two arches a hair apart are clear" { expect_clear(there_and_back(1)) }
+test "turning around within a hair is a fold" { expect_meeting(there_and_back(0), 3, 0) }
 
 // A grid is full of touches, which the model can't see, so its points are jostled off the grid.
 test "finds a crossing or a fold just when the model does" (scribble: Scribble, seed: u32) {
@@ -136,5 +131,25 @@ test "the sides of a corner of 0.005 degrees touch" {
     (0.114297, 3.067232),
     (0.106675, 0.654833),
   ])
+  expect find(shape) is some(point) and model.folds_near(shape, point)
+}
+
+test "a cusp is found wherever it is in its segment, and however it's stretched" {
+  // This is (t², t³) for one unit of t, with the cusp at 0.
+  t = -F64(each(1..40)) / 40
+  u = t + 1
+  factor: F64 = each(0.05, 1.0, 20.0)
+  shape = curve([
+    (t * t, factor * t * t * t),
+    (t * (t + 2 * u) / 3, factor * t * t * u),
+    (u * (u + 2 * t) / 3, factor * t * u * u),
+    (u * u, factor * u * u * u),
+  ])
+  expect find(shape) is some(point) and point.length() < 1e-3
+}
+
+test "a hairpin that's tighter than a speck is a fold" {
+  shape =
+    curve([(5.263433, 5.91153), (5.443367, 1.977554), (5.225821, 0.611875), (5.48403, 7.724117)])
   expect find(shape) is some(point) and model.folds_near(shape, point)
 }

@@ -2,14 +2,17 @@
 // measured again, as closely as it can be, before it's accepted.
 import ./arc_length { Length }
 import ./cap
-import ./refusal { Miss, Refusal }
-import ./request { Request }
+import ./crossing
+import ./refusal { Miss, Refusal, Seam }
+import ./request { Distance, Notches, Request }
 import ./search
-import ./spline { Spline }
+import ./spline { Point, Spline }
 
 pub data Fit {
   cap: Spline,
   height: F64,
+  front_notch: Point,
+  back_notch: Point,
   armhole_length: F64,
   cap_length: F64,
   error: F64,  // This is the cap's length, less the armhole's and the ease.
@@ -26,17 +29,25 @@ const smallest_width = 1e-100
 
 pub fn fit(request: Request) -> Fit {
   armhole = measure_armhole(request.armhole)
+  check_notches(request.notches, :armhole, armhole)
+
   (height, curve) = propose(request, armhole.estimate() + request.ease)
   length = arc_length.measure(curve)
   check_length(request, height, length, armhole)
+  check_notches(request.notches, :cap, length)
 
   // Far from the origin, coordinates can be too coarse to hold the height that was chosen.
   is_at_height = (cap.height(curve) - height).abs() <= length.high * rounding_share
   if not is_at_height { fail Refusal.beyond_precision }
 
+  // A stretch can't make a crossing, but it can press two parts of the curve together.
+  if crossing.find(curve) is some(near) { fail Refusal.fit_crosses(height, near) }
+
   Fit {
     cap: curve,
     height,
+    front_notch: mark(curve, request.notches.front),
+    back_notch: mark(curve.reversed(), request.notches.back),
     armhole_length: armhole.estimate(),
     cap_length: length.estimate(),
     error: length.estimate() - armhole.estimate() - request.ease,
@@ -44,6 +55,10 @@ pub fn fit(request: Request) -> Fit {
 }
 
 fn measure_armhole(pieces: [Spline]) -> Length {
+  for index, piece in pieces {
+    if crossing.find(piece) is some(near) { fail Refusal.armhole_crosses(index, near) }
+  }
+
   arc_length.total(pieces.map(piece => arc_length.measure(piece)))
 }
 
@@ -54,6 +69,7 @@ fn propose(request: Request, target: F64) -> (F64, Spline) {
 
   draft_height = cap.height(draft)
   if draft_height <= cap.width(draft) * rounding_share { fail Refusal.flat_draft }
+  if crossing.find(draft) is some(near) { fail Refusal.draft_crosses(near) }
 
   aim = request.tolerance * share_of_tolerance
   height = search.best_height(request.cap_height, aim, tried => {
@@ -80,4 +96,14 @@ fn check_length(request: Request, height: F64, length: Length, armhole: Length) 
   }
 
   fail Refusal.beyond_precision
+}
+
+fn check_notches(notches: Notches, seam: Seam, length: Length) {
+  reach = notches.front + notches.back
+  if not (reach < length.low) { fail Refusal.notches_overlap(seam, reach, length.estimate()) }
+}
+
+fn mark(curve: Spline, distance: Distance) -> Point {
+  arc_length.point_along(curve, distance)
+    else panic("a notch that was checked is past the cap's end")
 }

@@ -1,5 +1,5 @@
 import vectors { vec2 }
-import ./model { curve }
+import ./model { Scribble, curve }
 import ./request { HeightRange }
 
 fn line(length: F64) -> Spline { curve([(0, 0), (0, 0), (length, 0), (length, 0)]) }
@@ -13,6 +13,7 @@ fn tent() -> Request {
     ease: 20,
     tolerance: 1e-6,
     cap_height: HeightRange { min: 50, max: 160 },
+    notches: Notches { front: 50, back: 75 },
   }
 }
 
@@ -58,4 +59,133 @@ test "what the arithmetic can't promise is refused" {
 
   far_away = Spline { points: tent().cap.points.map(point => point + vec2(0.0, 1e15)) }
   expect fit(Request { ..tent(), cap: far_away, ease: 21, tolerance: 0.5 }) fails :beyond_precision
+}
+
+test "a cap or an armhole with a loop is refused" {
+  looped = curve([(0, 0), (400, 200), (-200, 200), (200, 0)])
+  expect fit(Request { ..tent(), cap: looped }) fails :draft_crosses(_)
+  expect fit(Request { ..tent(), armhole: [line(10), looped] }) fails :armhole_crosses(1, _)
+}
+
+test "an overhang that would be pressed flat is refused" {
+  overhang = curve([(0, 0), (-100, 100), (300, 100), (200, 0)])
+  expect fit(Request {
+    ..tent(),
+    armhole: [line(model.length(cap.stretched(overhang, 0)))],
+    cap: overhang,
+    ease: -0.01,
+    tolerance: 0.1,
+    cap_height: HeightRange { min: 0, max: 100 },
+  }) fails :fit_crosses(_, _)
+}
+
+test "each notch is at its distance from its own end" {
+  fitted = fit(tent())
+  expect (fitted.front_notch - vec2(40.0, 30.0)).length() < 1e-6
+  expect (fitted.back_notch - vec2(180.0, 45.0)).length() < 1e-6
+}
+
+test "a notch may be at an underarm, or past the top" {
+  fitted = fit(Request { ..tent(), notches: Notches { front: 250, back: 0 } })
+  expect (fitted.front_notch - vec2(200.0, 30.0)).length() < 1e-6
+  expect fitted.back_notch == vec2(240.0, 0.0)
+}
+
+test "notches that meet or pass each other are refused" {
+  notches = Notches { front: 140, back: each(140.0, 500.0) }
+  expect fit(Request { ..tent(), notches }) fails :notches_overlap(:armhole, _, _)
+  expect fit(Request {
+    ..tent(),
+    ease: -15,
+    notches: Notches { front: 135, back: 135 },
+  }) fails :notches_overlap(:cap, _, _)
+}
+
+type Height = Int where 1 <= it <= 12
+type Ease = Int where -2 <= it <= 5
+
+// The armhole is cut to suit the draft at the `ideal` height, which may be outside the range.
+test "the model agrees with every fit and every refusal" (
+  scribble: Scribble,
+  ideal: Height,
+  limits: (Height, Height),
+  ease: Ease,
+) {
+  draft = scribble.curve()
+  if draft.start() == draft.end() or model.height(draft) < 1e-9 {
+    expect fit(Request { ..tent(), cap: draft }) fails :no_width | :flat_draft
+    return
+  }
+
+  target = model.length(model.at_height(draft, F64(ideal)))
+  armhole_length = target * (1 - F64(ease) / 100)
+  request = Request {
+    armhole: [line(armhole_length)],
+    cap: draft,
+    ease: target - armhole_length,
+    tolerance: each(0.25, 1e-4),
+    cap_height: HeightRange {
+      min: F64(min(limits.0, limits.1)),
+      max: F64(max(limits.0, limits.1)),
+    },
+    notches: Notches { front: target / 5, back: target / 3 },
+  }
+
+  fitted = fit(request) catch refusal { return expect_reason(request, target, refusal) }
+  expect_rules(request, target, fitted)
+}
+
+// The model's lengths are this good.
+const model_error = 1e-5
+
+fn expect_rules(request: Request, target: F64, fitted: Fit) {
+  error = model.length(fitted.cap) - target
+  expect error.abs() <= request.tolerance + model_error and fitted.error.is_near(error, model_error)
+  expect fitted.cap.start() == request.cap.start() and fitted.cap.end() == request.cap.end()
+  expect request.cap_height.min <= fitted.height <= request.cap_height.max
+  expect model.height(fitted.cap).is_near(fitted.height, model_error)
+
+  front = model.point_along(fitted.cap, request.notches.front)
+  back = model.point_along(fitted.cap, model.length(fitted.cap) - request.notches.back)
+  expect (fitted.front_notch - front).length() < model_error
+  expect (fitted.back_notch - back).length() < model_error
+  expect not model.crosses(fitted.cap)
+}
+
+fn expect_reason(request: Request, target: F64, refusal: Refusal) {
+  // A crossing is compared with the model in crossing.tests.
+  if refusal is :draft_crosses(near) {
+    expect crossing.find(request.cap) == near
+    return
+  }
+
+  if refusal is :fit_crosses(height, near) {
+    expect model.folds_near(cap.stretched(request.cap, height / model.height(request.cap)), near)
+    return
+  }
+
+  expect refusal is :too_short(_) | :too_long(_)
+  range = request.cap_height
+  for step in 0..=4 {
+    height = range.min + (range.max - range.min) * F64(step) / 4
+    error = model.length(model.at_height(request.cap, height)) - target
+    expect (if refusal is :too_short(_) { -error } else { error }) > request.tolerance - model_error
+  }
+}
+
+test "a cusp is blamed on the draft" {
+  cusped = curve([(0, 0), (0, 0), (0, 0), (5, 1), (6, 3), (5, 3), (6, 1), (5, 5), (5, 1), (0, 3)])
+  expect fit(Request { ..tent(), cap: cusped }) fails :draft_crosses(_)
+}
+
+test "a sharp corner that would be pressed into a fold is refused" {
+  spiked = curve([(0, 0), (0, 0), (3, 1), (1, -8), (3, 0), (1, 0), (1, 0), (0, 0), (0, 0), (1, 2)])
+  expect fit(Request {
+    armhole: [line(model.length(model.at_height(spiked, 1)))],
+    cap: spiked,
+    ease: 0,
+    tolerance: 0.25,
+    cap_height: HeightRange { min: 1, max: 1 },
+    notches: Notches { front: 1, back: 1 },
+  }) fails :fit_crosses(_, _)
 }

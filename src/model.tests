@@ -68,13 +68,15 @@ pub fn crosses_near(shape: Spline, place: Point) -> Bool {
   chords_cross(samples(shape, 50_000), point => (point - place).length() < 0.002)
 }
 
-// Returns whether the curve turns back there to within half a degree, so that its two sides touch.
+// Returns whether the curve turns back there to within half a degree, or all but stops, as it does
+// in a hairpin that's too tight to tell from a cusp.
 pub fn folds_near(shape: Spline, place: Point) -> Bool {
   points = samples(shape, 50_000)
   for at in 1..points.size - 1 {
     (back, on) = (points[at - 1] - points[at], points[at + 1] - points[at])
     angle = back.cross(on).abs().atan2(back.dot(on))
-    if (points[at] - place).length() < 0.002 and angle.to_degrees() < 0.5 { return true }
+    is_fold = angle.to_degrees() < 0.5 or on.length() * 50_000 < 0.01
+    if is_fold and (points[at] - place).length() < 0.002 { return true }
   }
 
   false
@@ -110,4 +112,16 @@ pub fn height(shape: Spline) -> F64 {
   }
 
   highest
+}
+
+// Turns the shape so that its ends are on the x axis, and scales y.
+pub fn at_height(shape: Spline, wanted: F64) -> Spline {
+  start = shape.points[0]
+  line = shape.points[shape.points.size - 1] - start
+  factor = wanted / height(shape)
+  Spline {
+    points: shape.points.map(
+      point => vec2(line.dot(point - start), line.cross(point - start) * factor) / line.length()
+    ),
+  }
 }

@@ -1,6 +1,18 @@
 // The reasons for not fitting a cap, and their words.
+import ./spline { Point }
 
-pub type Refusal = no_width | flat_draft | too_short(Miss) | too_long(Miss) | beyond_precision
+pub type Refusal =
+  | no_width
+  | flat_draft
+  | armhole_crosses(index: Size, near: Point)
+  | draft_crosses(near: Point)
+  | fit_crosses(height: F64, near: Point)
+  | too_short(Miss)
+  | too_long(Miss)
+  | notches_overlap(seam: Seam, reach: F64, length: F64)
+  | beyond_precision
+
+pub type Seam = armhole | cap
 
 // How the cap measures at the end of the allowed range that comes nearest.
 pub data Miss { height: F64, length: F64, target: F64 }
@@ -9,8 +21,14 @@ pub fn Refusal.message(self) -> Text {
   match self {
     :no_width => "the cap's underarm ends are at the same point, so the sleeve has no width"
     :flat_draft => "the draft cap is a straight line, so there's no curve to reshape"
+    :armhole_crosses(index, near) => "armhole[{index}] crosses or touches itself near {place(near)}"
+    :draft_crosses(near) =>
+      "the draft cap crosses or touches itself near {place(near)}, and would at any height"
+    :fit_crosses(height, near) => "at the height that fits, {figure(height)}, the cap would cross or touch itself near {place(near)}"
     :too_short(miss) => miss.message("greatest", "short")
     :too_long(miss) => miss.message("least", "long")
+    :notches_overlap(seam, reach, length) => "the notches' distances add up to {figure(reach)} and the {seam.name} measures {figure(length)}, "
+      + "so no seam is left between them for the ease"
     :beyond_precision =>
       "the tolerance is finer than a pattern of this size and position can be measured or written"
   }
@@ -21,6 +39,8 @@ fn Miss.message(self, which_height: Str, how: Str) -> Text {
     + "which is {figure((@length - @target).abs())} too {how} for the armhole plus ease, "
     + figure(@target)
 }
+
+fn place(point: Point) -> Text { "({point.x.round_to(3)}, {point.y.round_to(3)})" }
 
 // Rounds to three places, or to three digits if those would show less.
 fn figure(number: F64) -> Text {

@@ -8,10 +8,14 @@ pub type Tolerance = F64 where 0 < it <= 1e100, "must be above 0, and at most 1e
 
 pub data HeightRange { min: Distance, max: Distance } where min <= max, "min is above max"
 
+// Each is a distance along the seam from its own underarm end, on the armhole and the cap alike.
+pub data Notches { front: Distance, back: Distance }
+
 pub data Request {
   armhole: List<Spline>,  // It has a piece for each part of the garment that it crosses.
   cap: Spline,            // It runs from the front underarm to the back one.
   ease: Number,
   tolerance: Tolerance,
   cap_height: HeightRange,
+  notches: Notches,
 }
