@@ -1,4 +1,5 @@
 // What the patternmaker asks for. Every length is in the same unit, whichever they choose.
+import json { Json }
 import ./spline { Spline }
 
 // Lengths are squared, which would overflow for numbers much larger than these.
@@ -10,6 +11,9 @@ pub data HeightRange { min: Distance, max: Distance } where min <= max, "min is 
 
 // Each is a distance along the seam from its own underarm end, on the armhole and the cap alike.
 pub data Notches { front: Distance, back: Distance }
+
+pub HeightRange is Json
+pub Notches is Json
 
 pub data Request {
   armhole: List<Spline>,  // It has a piece for each part of the garment that it crosses.

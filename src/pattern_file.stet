@@ -1,0 +1,60 @@
+// Reads a request from JSON, and writes a fit as JSON. README.md describes both.
+import json { Json }
+import vectors { vec2 }
+import ./fitting { Fit }
+import ./request { HeightRange, Notches, Number, Request, Tolerance }
+import ./spline { Point, Spline }
+
+type Points = List<[Number; 2]>
+  where it.size >= 4 and it.size % 3 == 1,
+    "must have a start and then three points for each segment, so 4, 7, 10 or so on"
+
+type Pieces = List<Points> where it.size > 0, "must have at least one piece"
+
+data PatternFile {
+  armhole: Pieces,
+  cap: Points,
+  ease: Number,
+  tolerance: Tolerance,
+  cap_height: HeightRange,
+  notches: Notches,
+}
+
+PatternFile is Json
+
+pub fn parse(source: [u8]) -> Request {
+  file = json.decode_strict<PatternFile>(source, accepts_non_finite: false)
+  Request {
+    armhole: file.armhole.map(piece => to_spline(piece)),
+    cap: to_spline(file.cap),
+    ease: file.ease,
+    tolerance: file.tolerance,
+    cap_height: file.cap_height,
+    notches: file.notches,
+  }
+}
+
+fn to_spline(points: Points) -> Spline {
+  Spline { points: points.map(([x, y]) => vec2(F64(x), F64(y))) }
+}
+
+// Numbers are written in full, so that the curve that's read back is the one that was measured.
+pub fn format(fit: Fit) -> Text {
+  points = fit.cap.points.map(point => pair(point)).join(",\n    ")
+  """
+    \{
+      "cap": [
+        {points}
+      ],
+      "front_notch": {pair(fit.front_notch)},
+      "back_notch": {pair(fit.back_notch)},
+      "cap_height": {fit.height},
+      "armhole_length": {fit.armhole_length},
+      "cap_length": {fit.cap_length},
+      "error": {fit.error}
+    \}
+
+    """
+}
+
+fn pair(point: Point) -> Text { "[{point.x}, {point.y}]" }
