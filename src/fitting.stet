@@ -27,8 +27,43 @@ const rounding_share = 1e-9
 // The square of anything much narrower would be lost.
 const smallest_width = 1e-100
 
+spec fn is_surely_within(request: Request, length: Length, armhole: Length) -> Bool {
+  length.low - armhole.high - request.ease >= -request.tolerance
+    and length.high - armhole.low - request.ease <= request.tolerance
+}
+
 pub fn fit(request: Request) -> Fit {
-  armhole = measure_armhole(request.armhole)
+  // The cap measures the armhole plus the ease, wherever in their bounds the true lengths are.
+  claim if succeeds {
+    is_surely_within(request, arc_length.measure(result.cap), armhole_length(request.armhole))
+  }
+
+  // The width is kept, and the height is an allowed one.
+  claim if succeeds {
+    identical(result.cap.start(), request.cap.start())
+      and identical(result.cap.end(), request.cap.end())
+      and request.cap_height.min <= result.height <= request.cap_height.max
+  }
+
+  // The curve really has the height that's reported, but for rounding.
+  claim if succeeds {
+    (cap.height(result.cap) - result.height).abs() <= arc_length.measure(result.cap).high * 1e-9
+  }
+
+  // Each notch is walked to from its own end of the fitted cap, and there's seam between them.
+  claim if succeeds {
+    identical(arc_length.point_along(result.cap, request.notches.front), some(result.front_notch))
+      and identical(
+        arc_length.point_along(result.cap.reversed(), request.notches.back),
+        some(result.back_notch),
+      )
+      and request.notches.front + request.notches.back < arc_length.measure(result.cap).low
+  }
+
+  claim if succeeds { crossing.find(result.cap) is none }
+
+  check_armhole(request.armhole)
+  armhole = armhole_length(request.armhole)
   check_notches(request.notches, :armhole, armhole)
 
   (height, curve) = propose(request, armhole.estimate() + request.ease)
@@ -54,11 +89,13 @@ pub fn fit(request: Request) -> Fit {
   }
 }
 
-fn measure_armhole(pieces: [Spline]) -> Length {
+fn check_armhole(pieces: [Spline]) {
   for index, piece in pieces {
     if crossing.find(piece) is some(near) { fail Refusal.armhole_crosses(index, near) }
   }
+}
 
+fn armhole_length(pieces: [Spline]) -> Length {
   arc_length.total(pieces.map(piece => arc_length.measure(piece)))
 }
 

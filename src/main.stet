@@ -25,6 +25,11 @@ fn report_error(exit_code: u8, message: Str) -> u8 {
 }
 
 fn main() -> u8 {
+  // Only a fit is ever written, so a refusal comes with no curve.
+  claim before io.write_stdout(output) {
+    any fitting.fit(_) returned fitted { output == pattern_file.format(fitted).bytes }
+  }
+
   options = cli.read<Options>("fit-cap") catch e { return cli.report(e) }
   request = pattern_file.parse(io.reader_or_stdin(options.file?.path()).read_all()) catch e {
     return report_error(exit_bad_input, "{e}")

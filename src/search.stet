@@ -14,6 +14,8 @@ pub fn best_height(range: HeightRange, aim: F64, excess: fn(F64) -> F64) -> F64 
 
   var too_short: F64 = range.min, too_long: F64 = range.max
   loop {
+    invariant range.min <= too_short and range.min <= too_long <= range.max
+
     middle = (too_short + too_long) / 2
     if not (too_short < middle < too_long) { return too_long }  // No float is left between them.
 
