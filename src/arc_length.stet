@@ -44,11 +44,13 @@ pub fn measure(curve: Spline, within: F64 = 0.0) -> Length {
 pub fn point_along(curve: Spline, distance: F64) -> Point? {
   require distance >= 0
 
-  var left = distance
+  // This is added up exactly, as `total` is, so that any distance that was measured can be walked.
+  var walked = math.ExactSum.new()
   for segment in curve.segments() {
+    left = distance - walked.value()
     length = measure_segment(segment, 0).estimate()
     if left <= length { return point_in_segment(segment, left) }
-    left -= length
+    walked.add(length)
   }
 
   none

@@ -60,3 +60,15 @@ test "a point along a curve is where the model walks to" (scribble: Scribble, pe
   expect point_along(shape, distance) is some(point)
     and (point - model.point_along(shape, distance)).length() < 1e-5
 }
+
+test "the walk reaches the far end of a very long spline" {
+  var points: List<(F64, F64)> = [(0, 0)]
+  for index in 1..=100_001 {
+    corner = (F64(index) * 0.003, F64(index % 2) * 0.004)
+    points.extend([points[points.size - 1], corner, corner])
+  }
+
+  zigzag = curve(points)
+  expect point_along(zigzag, measure(zigzag).low) is some(point)
+    and (point - zigzag.end()).length() < 1e-9
+}
