@@ -2,7 +2,6 @@
 //
 // Both go by the underarm line, which joins the cap's ends. So a cap may be drawn at any angle, and
 // on either side of that line.
-import arrays
 import ./spline { Point, Spline }
 
 // Returns the distance between the underarm ends.
@@ -13,7 +12,7 @@ pub fn height(cap: Spline) -> F64 {
   up = upward(cap)
   var highest = 0.0
   for segment in cap.segments() {
-    rises = arrays.map(segment.points(), point => (point - cap.start()).dot(up))
+    rises = segment.points().map(point => (point - cap.start()).dot(up))
     highest = max(highest, peak(rises))
   }
 
@@ -41,8 +40,10 @@ pub fn stretched(cap: Spline, factor: F64) -> Spline {
 fn upward(cap: Spline) -> Point { (cap.end() - cap.start()).perpendicular() / width(cap) }
 
 // Returns the farthest from 0 that a cubic with these control values gets.
-fn peak(values: [F64; 4]) -> F64 {
-  [v0, v1, v2, v3] = values
+fn peak(values: [F64]) -> F64 {
+  require values.size == 4
+
+  (v0, v1, v2, v3) = (values[0], values[1], values[2], values[3])
 
   // The cubic is v0 + 3ct + 3bt² + at³, so it's level where at² + 2bt + c = 0.
   a = v3 - v0 + 3 * (v1 - v2)

@@ -24,10 +24,12 @@ pub fn Refusal.message(self) -> Text {
     :armhole_crosses(index, near) => "armhole[{index}] crosses or touches itself near {place(near)}"
     :draft_crosses(near) =>
       "the draft cap crosses or touches itself near {place(near)}, and would at any height"
-    :fit_crosses(height, near) => "at the height that fits, {figure(height)}, the cap would cross or touch itself near {place(near)}"
+    :fit_crosses(height, near) => "at the height that fits, {figure(height)}, "
+      + "the cap would cross or touch itself near {place(near)}"
     :too_short(miss) => miss.message("greatest", "short")
     :too_long(miss) => miss.message("least", "long")
-    :notches_overlap(seam, reach, length) => "the notches' distances add up to {figure(reach)} and the {seam.name} measures {figure(length)}, "
+    :notches_overlap(seam, reach, length) => "the notches' distances add up to {figure(reach)} "
+      + "and the {seam.name} measures {figure(length)}, "
       + "so no seam is left between them for the ease"
     :beyond_precision =>
       "the tolerance is finer than a pattern of this size and position can be measured or written"
