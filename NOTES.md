@@ -18,3 +18,15 @@
    ease is between them.
 5. I never get a cap that crosses itself.
 6. If an allowed height fits, I get a cap. If I'm refused, I'm told the true reason and get no curve.
+
+## Other rules that a user may notice
+- The search aims for a tenth of the tolerance, so even a draft that already fits may be adjusted.
+  The whole tolerance is only used at an end of the allowed range of heights.
+- A curve touches itself where two parts come within a billionth of its size, and at a cusp or a
+  corner that's sharper than about 0.4 degrees. A loop under a millionth of its size may be ignored.
+- An armhole that's drawn as a closed ring touches itself, so it has to be given in two pieces.
+- The cap may dip across the line between its ends. Its height is taken on the side that reaches
+  farther, and both sides are stretched alike.
+- A draft has no height if that's under a billionth of its width, and no width below 1e-100.
+- Every field is required, an unknown field is an error, and no number may be beyond ±1e100.
+- Numbers in the result aren't rounded, so the curve that's written is the one that was measured.

@@ -25,10 +25,12 @@ fn report_error(exit_code: u8, message: Str) -> u8 {
 }
 
 fn main() -> u8 {
-  // Only a fit is ever written, so a refusal comes with no curve.
+  // Apart from --help, only a fit is ever written, so a refusal comes with no curve.
   claim before io.write_stdout(output) {
     any fitting.fit(_) returned fitted { output == pattern_file.format(fitted).bytes }
   }
+
+  claim never uses Stdout except [io.write_stdout, cli.read, cli.report]
 
   options = cli.read<Options>("fit-cap") catch e { return cli.report(e) }
   request = pattern_file.parse(io.reader_or_stdin(options.file?.path()).read_all()) catch e {
