@@ -23,7 +23,8 @@
 - The search aims for a tenth of the tolerance, so even a draft that already fits may be adjusted.
   The whole tolerance is only used at an end of the allowed range of heights.
 - A curve touches itself where two parts come within a billionth of its size, and at a cusp or a
-  corner that's sharper than about 0.4 degrees. A loop under a millionth of its size may be ignored.
+  corner that's sharper than about 0.4 degrees. A loop or a fold under a millionth of its size may
+  be ignored, but a larger one is found however short its segments are.
 - An armhole that's drawn as a closed ring touches itself, so it has to be given in two pieces.
 - The cap may dip across the line between its ends. Its height is taken on the side that reaches
   farther, and both sides are stretched alike.

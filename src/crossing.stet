@@ -12,6 +12,9 @@ import ./spline { Point, Segment, Spline }
 const touching_gap = 1e-9
 const speck = 1e-6
 
+// A half can be an eighth of its segment, and has to stay longer than the speck that it bends over.
+const longest_bend = 16 * speck
+
 // A cusp, or a corner that's sharper than twice this many radians (0.4 degrees), is a fold.
 const fold_angle = 0.0035
 
@@ -24,12 +27,41 @@ pub fn find(curve: Spline) -> Point? {
   if size == 0 { return none }
 
   unit_curve = Spline { points: curve.points.map(point => (point - curve.start()) / size) }
-  segments = unit_curve.segments().filter(segment => Part { segments: [segment] }.extent() > speck)
+  segments = without_specks(unit_curve)
   if segments.is_empty() { return none }
 
   meeting = try find_within(Part { segments })
   curve.start() + meeting * size
 }
+
+// A speck has no heading to speak of, so it's merged into what follows. Just leaving it out would
+// open a gap for another part to pass through, and a run of specks may be a whole loop.
+fn without_specks(curve: Spline) -> List<Segment> {
+  var kept = List<Segment>(), reached = curve.start()
+  for segment in curve.segments() {
+    if extent_of(starting_at(segment, reached)) > speck {
+      kept.append(joined_to(reached, segment))
+      reached = segment.end
+    }
+  }
+
+  kept
+}
+
+// Returns the segment in pieces, of which only a short first one is bent to start at `start`.
+fn joined_to(start: Point, segment: Segment) -> List<Segment> {
+  if segment.start == start { return [segment] }
+  if extent_of(segment) <= longest_bend { return [starting_at(segment, start)] }
+
+  (near, far) = segment.halves()
+  joined_to(start, near) + [far]
+}
+
+fn starting_at(segment: Segment, start: Point) -> Segment {
+  Segment { ..segment, start, start_handle: start + (segment.start_handle - segment.start) }
+}
+
+fn extent_of(segment: Segment) -> F64 { Part { segments: [segment] }.extent() }
 
 fn find_within(part: Part) -> Point? {
   if part.extent() <= speck or part.advances_along(part.heading()) { return none }

@@ -153,3 +153,93 @@ test "a hairpin that's tighter than a speck is a fold" {
     curve([(5.263433, 5.91153), (5.443367, 1.977554), (5.225821, 0.611875), (5.48403, 7.724117)])
   expect find(shape) is some(point) and model.folds_near(shape, point)
 }
+
+test "a crossing through the middle of a very short segment" {
+  gap: F64 = each(1e-8, 1e-7, 4e-6)
+  shape = polyline([(0, 0), (5 - gap, 0), (5 + gap, 0), (9, 0), (9, 4), (5, 4), (5, -4)])
+  expect_meeting(shape, 5, 0)
+}
+
+test "a loop that's made only of very short segments" {
+  // This is (t³ - t, t²), shrunk to a ten-thousandth of the curve.
+  var corners: List<(F64, F64)> = [(-5, 5)]
+  for step in -1300..=1300 {
+    t = F64(step) / 1000
+    corners.push(((t * t * t - t) / 1000, t * t / 1000))
+  }
+
+  expect_meeting(polyline(corners + [(5, 5)]), 0, 0.001)
+}
+
+test "a very short segment is clear, whichever way it points" {
+  angle = F64(each(0..8)) * 0.785
+  size: F64 = each(1e-10, 1e-7, 4e-6)
+  beside = (5 + size * angle.cos(), 5 + size * angle.sin())
+  expect_clear(polyline([(0, 0), (5, 5), beside, (10, 3)]))
+}
+
+test "a very short segment doesn't blur a touch or a near miss after it" {
+  start: List<(F64, F64)> = [(0, -4), (0, -4e-6), (0, 0), (9, 0), (9, 4)]
+  expect_meeting(polyline(start + [(3, 0), (0, 4)]), 3, 0)
+  expect_clear(polyline(start + [(3, 1e-7), (0, 4)]))
+}
+
+// Halves the segment `depth` times, and goes on in one half or the other at random.
+fn cut_finely(segment: Segment, depth: Int, edit rng: random.Rng) -> List<Segment> {
+  if depth == 0 { return [segment] }
+
+  (first, second) = segment.halves()
+  if rng.below(2) == 0 { return cut_finely(first, depth - 1, edit rng) + [second] }
+  [first] + cut_finely(second, depth - 1, edit rng)
+}
+
+test "cutting a curve down to specks doesn't change the answer" (scribble: Scribble, seed: u32) {
+  var rng = random.new(seed)
+  shape = Spline {
+    points: scribble.curve().points.map(point => point + vec2(rng.float(), rng.float())),
+  }
+
+  var points: List<Point> = [shape.start()]
+  for segment in shape.segments() {
+    for piece in cut_finely(segment, 32, edit rng) { points.extend(piece.points()[1..]) }
+  }
+
+  // A hairpin that's tighter than a speck may or may not count as a fold.
+  expect match (find(shape), find(Spline { points })) {
+    (some(point), none) | (none, some(point)) =>
+      model.folds_near(shape, point) and not model.crosses(shape)
+    else => true
+  }
+}
+
+test "a cusp is found among very short segments" {
+  // This is (t², t³), in segments that shrink toward the cusp from both sides. A much taller one is
+  // only a fold within a speck of its tip.
+  ratio: F64 = each(0.3, 0.5, 0.77, 0.9, 0.98)
+  factor: F64 = each(0.05, 1.0)
+  steps = List.filled_by(600, index => ratio.powi(index)).filter(t => t > 1e-6)
+  cuts = steps.map(t => -t) + steps.reversed().map(t => t * 0.9)
+  var points: List<(F64, F64)> = [(1, -factor)]
+  for at in 1..cuts.size {
+    (t, u) = (cuts[at - 1], cuts[at])
+    points.extend([
+      (t * (t + 2 * u) / 3, factor * t * t * u),
+      (u * (u + 2 * t) / 3, factor * t * u * u),
+      (u * u, factor * u * u * u),
+    ])
+  }
+
+  expect find(curve(points)) is some(point) and point.length() < 1e-3
+}
+
+test "a corner whose sides are made of very short segments is clear" {
+  angle = F64(each(1..=6)) * 0.5
+  step: F64 = each(3e-8, 7e-7, 1.9e-6)
+  var corners: List<(F64, F64)> = [(-5, 0)]
+  for index in reverse 0..200 { corners.push((-step * F64(index), 0)) }
+  for index in 1..200 {
+    corners.push((step * F64(index) * angle.cos(), step * F64(index) * angle.sin()))
+  }
+
+  expect_clear(polyline(corners + [(5 * angle.cos(), 5 * angle.sin())]))
+}
