@@ -9,6 +9,8 @@
 - **May the ease be zero or negative?** The spec says that a cap is "usually" longer, so yes.
 - **Is touching the same as crossing?** It's taken to be, since such a piece can't be cut out.
 - **What about an armhole that crosses itself?** It's taken as an impossible shape, and refused.
+- **What about a draft that touches itself, where a stretch would part it?** It's taken as an
+  impossible shape too, and refused as it's drawn, whatever its height.
 
 ## Rules that must always hold
 1. The cap I get measures my armhole plus my ease, within my tolerance.
@@ -22,6 +24,9 @@
 ## Other rules that a user may notice
 - The search aims for a tenth of the tolerance, so even a draft that already fits may be adjusted.
   The whole tolerance is only used at an end of the allowed range of heights.
+- A cap that's off by just the tolerance at an end of that range is refused as too close to tell.
+- A pattern that's over a million times its own length from the origin may be refused, since its
+  coordinates can't hold the chosen height.
 - A curve touches itself where two parts come within a billionth of its size, and at a cusp or a
   corner that's sharper than about 0.4 degrees. A loop or a fold under a millionth of its size may
   be ignored, but a larger one is found however short its segments are.

@@ -68,12 +68,14 @@ pub fn fit(request: Request) -> Fit {
 
   (height, curve) = propose(request, armhole.estimate() + request.ease)
   length = arc_length.measure(curve)
-  check_length(request, height, length, armhole)
-  check_notches(request.notches, :cap, length)
 
-  // Far from the origin, coordinates can be too coarse to hold the height that was chosen.
+  // Far from the origin, coordinates can be too coarse to hold the height that was chosen. This
+  // comes first, since the length of such a curve says nothing about that height.
   is_at_height = (cap.height(curve) - height).abs() <= length.high * rounding_share
   if not is_at_height { fail Refusal.beyond_precision }
+
+  check_length(request, height, length, armhole)
+  check_notches(request.notches, :cap, length)
 
   // A stretch can't make a crossing, but it can press two parts of the curve together.
   if crossing.find(curve) is some(near) { fail Refusal.fit_crosses(height, near) }
@@ -124,12 +126,14 @@ fn check_length(request: Request, height: F64, length: Length, armhole: Length) 
   if -request.tolerance <= least_error and most_error <= request.tolerance { return }
 
   miss = Miss { height, length: length.estimate(), target: armhole.estimate() + request.ease }
-  if height == request.cap_height.max and most_error < -request.tolerance {
-    fail Refusal.too_short(miss)
+  if height == request.cap_height.max and most_error < 0 {
+    if most_error < -request.tolerance { fail Refusal.too_short(miss) }
+    fail Refusal.too_close_to_call(miss)
   }
 
-  if height == request.cap_height.min and least_error > request.tolerance {
-    fail Refusal.too_long(miss)
+  if height == request.cap_height.min and least_error > 0 {
+    if least_error > request.tolerance { fail Refusal.too_long(miss) }
+    fail Refusal.too_close_to_call(miss)
   }
 
   fail Refusal.beyond_precision

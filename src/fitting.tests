@@ -41,6 +41,11 @@ test "an end of the range is refused if it's just outside the tolerance" {
   expect fit(Request { ..tent(), ease: -20.500001, tolerance: 0.5 }) fails :too_long(_)
 }
 
+test "a cap that's off by exactly the tolerance isn't blamed on a fine tolerance" {
+  ease = each(120.5, -20.5)
+  expect fit(Request { ..tent(), ease, tolerance: 0.5 }) fails :too_close_to_call(_)
+}
+
 test "a range may hold one height, or every height" {
   cap_height = each(HeightRange { min: 90, max: 90 }, HeightRange { min: 0, max: 1e100 })
   expect fit(Request { ..tent(), cap_height }).height.is_near(90, 1e-6)
@@ -59,6 +64,18 @@ test "what the arithmetic can't promise is refused" {
 
   far_away = Spline { points: tent().cap.points.map(point => point + vec2(0.0, 1e15)) }
   expect fit(Request { ..tent(), cap: far_away, ease: 21, tolerance: 0.5 }) fails :beyond_precision
+}
+
+test "a cap isn't called too short because its coordinates can't reach the greatest height" {
+  // It would measure 312.4 at a height of 100, but out here that's rounded to 96.
+  far_away = cap.stretched(tent().cap, 1.6).points.map(point => point + vec2(0.0, 1e17))
+  expect fit(Request {
+    ..tent(),
+    cap: Spline { points: far_away },
+    ease: 32.4,
+    tolerance: 0.5,
+    cap_height: HeightRange { min: 50, max: 100 },
+  }) fails :beyond_precision
 }
 
 test "a cap or an armhole with a loop is refused" {

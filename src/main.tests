@@ -43,15 +43,42 @@ test "a refusal says why, and prints no curve" with scenarios {
     expect run_edited(
       "[92, 90], [115, 120], [165, 120],\n    [215, 120], [240, 92]",
       "[400, 90], [115, 120], [165, 120], [300, 200], [100, 200]",
-    )
-      == refused(
-        "the draft cap crosses or touches itself near (197.038, 142.294), and would at any height"
-      )
+    ) == refused("the draft cap crosses or touches itself near (197.038, 142.294)")
     expect run_edited("[340, 0]", "[0, 0]")
       == refused("the cap's underarm ends are at the same point, so the sleeve has no width")
     expect run_edited("0.1", "1e-9") == refused(
       "the tolerance is finer than a pattern of this size and position can be measured or written"
     )
+  })
+}
+
+// The armhole is 280 long, and the ease is 20.
+fn run_with_cap(points: Str, height: Int) -> CommandResult {
+  pattern = """
+    \{
+      "armhole": [[[0, 0], [0, 0], [280, 0], [280, 0]]],
+      "cap": [{points}],
+      "ease": 20,
+      "tolerance": 40,
+      "cap_height": \{"min": {height}, "max": {height}\},
+      "notches": \{"front": 50, "back": 75\}
+    \}
+    """
+  run_command("", input: pattern)
+}
+
+test "the rarer refusals say why too" with scenarios {
+  with_tool(() => {
+    expect run_with_cap("[0, 0], [1, 1], [2, 2], [3, 3]", 50)
+      == refused("the draft cap is a straight line, so there's no curve to reshape")
+    expect run_with_cap("[0, 0], [-100, 100], [300, 100], [200, 0]", 0) == refused(
+      "at the height that fits, 0, the cap would cross or touch itself near (-16.189, 0)"
+    )
+    expect run_with_cap("[0, 0], [0, 0], [120, 9], [120, 9], [120, 9], [240, 0], [240, 0]", 50)
+      == refused(
+        "at the nearest allowed height, 50, the cap measures 260 and the armhole plus ease 300, "
+          + "which is too close to the limit of the tolerance to tell whether it fits"
+      )
   })
 }
 

@@ -9,6 +9,7 @@ pub type Refusal =
   | fit_crosses(height: F64, near: Point)
   | too_short(Miss)
   | too_long(Miss)
+  | too_close_to_call(Miss)
   | notches_overlap(seam: Seam, reach: F64, length: F64)
   | beyond_precision
 
@@ -22,12 +23,14 @@ pub fn Refusal.message(self) -> Text {
     :no_width => "the cap's underarm ends are at the same point, so the sleeve has no width"
     :flat_draft => "the draft cap is a straight line, so there's no curve to reshape"
     :armhole_crosses(index, near) => "armhole[{index}] crosses or touches itself near {place(near)}"
-    :draft_crosses(near) =>
-      "the draft cap crosses or touches itself near {place(near)}, and would at any height"
+    :draft_crosses(near) => "the draft cap crosses or touches itself near {place(near)}"
     :fit_crosses(height, near) => "at the height that fits, {figure(height)}, "
       + "the cap would cross or touch itself near {place(near)}"
     :too_short(miss) => miss.message("greatest", "short")
     :too_long(miss) => miss.message("least", "long")
+    :too_close_to_call(miss) => "at the nearest allowed height, {miss.height}, "
+      + "the cap measures {figure(miss.length)} and the armhole plus ease {figure(miss.target)}, "
+      + "which is too close to the limit of the tolerance to tell whether it fits"
     :notches_overlap(seam, reach, length) => "the notches' distances add up to {figure(reach)} "
       + "and the {seam.name} measures {figure(length)}, "
       + "so no seam is left between them for the ease"
