@@ -23,8 +23,11 @@
 
 ## Other rules that a user may notice
 - The search aims for a tenth of the tolerance, so even a draft that already fits may be adjusted.
-  The whole tolerance is only used at an end of the allowed range of heights.
-- A cap that's off by just the tolerance at an end of that range is refused as too close to tell.
+  More is used at an end of the allowed range of heights.
+- If that cap has no seam between its notches, or touches itself, then the exact length is tried,
+  then half of the tolerance either way, and then all of it but a few billionths of the length. A
+  refusal describes the first cap.
+- A cap that's off by just the tolerance at an end of the range is refused as too close to tell.
 - A pattern that's over a million times its own length from the origin may be refused, since its
   coordinates can't hold the chosen height.
 - A curve touches itself where two parts come within a billionth of its size, and at a cusp or a

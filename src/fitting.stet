@@ -21,6 +21,9 @@ pub data Fit {
 // The search aims well inside the tolerance, which leaves room for its own quick measurements.
 const share_of_tolerance = 0.1
 
+// If the nearest cap can't be used, these errors are tried in turn, as shares of the tolerance.
+const fallback_shares: List<F64> = [0, 0.5, -0.5, 1, -1]
+
 // A height that's under this share of a cap's width or length is put down to rounding.
 const rounding_share = 1e-9
 
@@ -65,8 +68,30 @@ pub fn fit(request: Request) -> Fit {
   check_armhole(request.armhole)
   armhole = armhole_length(request.armhole)
   check_notches(request.notches, :armhole, armhole)
+  check_draft(request.cap)
 
-  (height, curve) = propose(request, armhole.estimate() + request.ease)
+  fit_at(request, armhole, nearest_height(request, armhole)) catch refusal {
+    if may_another_length_fit(request, armhole, refusal) {
+      for share in fallback_shares {
+        return fit_at(request, armhole, fallback_height(request, armhole, share)) catch _ {
+          continue
+        }
+      }
+    }
+
+    fail refusal
+  }
+}
+
+// Another length within the tolerance may open a fold, or leave room for the notches.
+fn may_another_length_fit(request: Request, armhole: Length, refusal: Refusal) -> Bool {
+  longest = armhole.high + request.ease + request.tolerance
+  refusal is :fit_crosses(_, _) or (refusal is :notches_overlap(_, reach, _) and reach < longest)
+}
+
+// Reshapes the draft to one height, and accepts the result only if it passes every check.
+fn fit_at(request: Request, armhole: Length, height: F64) -> Fit {
+  curve = cap.stretched(request.cap, height / cap.height(request.cap))
   length = arc_length.measure(curve)
 
   // Far from the origin, coordinates can be too coarse to hold the height that was chosen. This
@@ -101,21 +126,31 @@ fn armhole_length(pieces: [Spline]) -> Length {
   arc_length.total(pieces.map(piece => arc_length.measure(piece)))
 }
 
-// Returns the allowed height that comes nearest to the target length, and the cap at that height.
-fn propose(request: Request, target: F64) -> (F64, Spline) {
-  draft = request.cap
+fn check_draft(draft: Spline) {
   if cap.width(draft) < smallest_width { fail Refusal.no_width }
-
-  draft_height = cap.height(draft)
-  if draft_height <= cap.width(draft) * rounding_share { fail Refusal.flat_draft }
+  if cap.height(draft) <= cap.width(draft) * rounding_share { fail Refusal.flat_draft }
   if crossing.find(draft) is some(near) { fail Refusal.draft_crosses(near) }
+}
 
-  aim = request.tolerance * share_of_tolerance
-  height = search.best_height(request.cap_height, aim, tried => {
+fn nearest_height(request: Request, armhole: Length) -> F64 {
+  height_for(request, armhole.estimate() + request.ease, request.tolerance * share_of_tolerance)
+}
+
+// Returns the height at which the cap is too long by this share of the tolerance. It stops just
+// short of the whole tolerance, so that the search's own error can't take the cap outside it.
+fn fallback_height(request: Request, armhole: Length, share: F64) -> F64 {
+  aim = (armhole.high + max(request.ease + request.tolerance, 0)) * rounding_share
+  slack = max(request.tolerance - 3 * aim, 0)
+  height_for(request, armhole.estimate() + request.ease + slack * share, aim)
+}
+
+// Returns the allowed height at which the cap comes nearest to the target length, or within `aim`.
+fn height_for(request: Request, target: F64, aim: F64) -> F64 {
+  draft = request.cap
+  draft_height = cap.height(draft)
+  search.best_height(request.cap_height, aim, tried => {
     arc_length.measure(cap.stretched(draft, tried / draft_height), within: aim).estimate() - target
   })
-
-  (height, cap.stretched(draft, height / draft_height))
 }
 
 // Passes only if the cap fits wherever in their bounds the two true lengths are, and calls it too

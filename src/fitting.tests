@@ -84,16 +84,35 @@ test "a cap or an armhole with a loop is refused" {
   expect fit(Request { ..tent(), armhole: [line(10), looped] }) fails :armhole_crosses(1, _)
 }
 
-test "an overhang that would be pressed flat is refused" {
-  overhang = curve([(0, 0), (-100, 100), (300, 100), (200, 0)])
-  expect fit(Request {
+// The cap comes nearest to its length at a height of 0, where it folds back on itself.
+fn overhang(greatest_height: F64) -> Request {
+  draft = curve([(0, 0), (-100, 100), (300, 100), (200, 0)])
+  Request {
     ..tent(),
-    armhole: [line(model.length(cap.stretched(overhang, 0)))],
-    cap: overhang,
+    armhole: [line(model.length(cap.stretched(draft, 0)))],
+    cap: draft,
     ease: -0.01,
     tolerance: 0.1,
-    cap_height: HeightRange { min: 0, max: 100 },
-  }) fails :fit_crosses(_, _)
+    cap_height: HeightRange { min: 0, max: greatest_height },
+  }
+}
+
+test "an overhang that would be pressed flat is refused" {
+  expect fit(overhang(each(0.0, 0.001))) fails :fit_crosses(_, _)
+}
+
+test "an overhang is raised if the tolerance allows it" {
+  request = overhang(100)
+  fitted = fit(request)
+  expect model.length(fitted.cap).is_near(model.length(request.armhole[0]) + request.ease, 0.1)
+  expect fitted.height > 0.5 and not model.crosses(fitted.cap)
+}
+
+test "a spike is lowered if the tolerance allows it" {
+  // The corner is 0.34 degrees at the exact length, and 0.46 at the least that's allowed.
+  request = Request { ..tent(), armhole: [line(80_000)], ease: 0, tolerance: 20_000 }
+  fitted = fit(Request { ..request, cap_height: HeightRange { min: 0, max: 1e6 } })
+  expect fitted.error.is_near(-20_000, 0.001)
 }
 
 test "each notch is at its distance from its own end" {
@@ -116,6 +135,29 @@ test "notches that meet or pass each other are refused" {
     ease: -15,
     notches: Notches { front: 135, back: 135 },
   }) fails :notches_overlap(:cap, _, _)
+}
+
+test "a search that stops just short doesn't cost the notches their room" {
+  // The first height that's near enough makes the cap 279.4 long.
+  fitted = fit(Request {
+    ..tent(),
+    ease: 0,
+    tolerance: 10,
+    cap_height: HeightRange { min: 50, max: 93 },
+    notches: Notches { front: 140, back: 139.8 },
+  })
+
+  expect fitted.cap_length.is_near(280, 1e-6)
+}
+
+test "the whole tolerance is used before the notches are refused" {
+  // The cap may measure up to 266.
+  request = Request { ..tent(), ease: -15, tolerance: 1 }
+  fitted = fit(Request { ..request, notches: Notches { front: 130, back: 135.99999 } })
+  expect 265.99999 < fitted.cap_length <= 266
+
+  notches = Notches { front: 130, back: 136.00001 }
+  expect fit(Request { ..request, notches }) fails :notches_overlap(:cap, _, _)
 }
 
 type Height = Int where 1 <= it <= 12
