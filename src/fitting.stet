@@ -1,5 +1,7 @@
 // Fits a cap to its armhole. The search proposes a height, and the curve at that height is then
 // measured again, as closely as it can be, before it's accepted.
+part fitting_rules
+
 import ./arc_length { Length }
 import ./cap
 import ./crossing
@@ -30,15 +32,20 @@ const rounding_share = 1e-9
 // The square of anything much narrower would be lost.
 const smallest_width = 1e-100
 
-spec fn is_surely_within(request: Request, length: Length, armhole: Length) -> Bool {
-  length.low - armhole.high - request.ease >= -request.tolerance
-    and length.high - armhole.low - request.ease <= request.tolerance
-}
-
 pub fn fit(request: Request) -> Fit {
+  // The cap is the user's own draft, stretched to the height that's reported.
+  claim if succeeds { identical(result.cap, draft_at(request, result.height)) }
+
   // The cap measures the armhole plus the ease, wherever in their bounds the true lengths are.
   claim if succeeds {
-    is_surely_within(request, arc_length.measure(result.cap), armhole_length(request.armhole))
+    is_surely_within(request, arc_length.measure(result.cap), length_of_all(request.armhole))
+  }
+
+  // The figures that are reported come from those same measurements.
+  claim if succeeds {
+    identical(result.cap_length, arc_length.measure(result.cap).estimate())
+      and identical(result.armhole_length, length_of_all(request.armhole).estimate())
+      and identical(result.error, result.cap_length - result.armhole_length - request.ease)
   }
 
   // The width is kept, and the height is an allowed one.
@@ -49,21 +56,28 @@ pub fn fit(request: Request) -> Fit {
   }
 
   // The curve really has the height that's reported, but for rounding.
-  claim if succeeds {
-    (cap.height(result.cap) - result.height).abs() <= arc_length.measure(result.cap).high * 1e-9
-  }
+  claim if succeeds { has_height(result.cap, result.height) }
 
-  // Each notch is walked to from its own end of the fitted cap, and there's seam between them.
+  // Each notch is walked to from its own end of the fitted cap.
   claim if succeeds {
     identical(arc_length.point_along(result.cap, request.notches.front), some(result.front_notch))
       and identical(
         arc_length.point_along(result.cap.reversed(), request.notches.back),
         some(result.back_notch),
       )
-      and request.notches.front + request.notches.back < arc_length.measure(result.cap).low
   }
 
+  // There's seam between the notches, on both of the edges that are sewn together.
+  claim if succeeds {
+    has_room(request.notches, arc_length.measure(result.cap))
+      and has_room(request.notches, length_of_all(request.armhole))
+  }
+
+  // No crossing is found in the cap, or in any piece of the armhole.
   claim if succeeds { crossing.find(result.cap) is none }
+  claim if succeeds {
+    every piece in request.armhole { crossing.find(piece) is none }
+  }
 
   check_armhole(request.armhole)
   armhole = armhole_length(request.armhole)
@@ -117,12 +131,18 @@ fn fit_at(request: Request, armhole: Length, height: F64) -> Fit {
 }
 
 fn check_armhole(pieces: [Spline]) {
+  claim if succeeds {
+    every piece in pieces { crossing.find(piece) is none }
+  }
+
   for index, piece in pieces {
     if crossing.find(piece) is some(near) { fail Refusal.armhole_crosses(index, near) }
   }
 }
 
 fn armhole_length(pieces: [Spline]) -> Length {
+  claim identical(result, length_of_all(pieces))
+
   arc_length.total(pieces.map(piece => arc_length.measure(piece)))
 }
 
