@@ -42,11 +42,7 @@ pub fn fit(request: Request) -> Fit {
   }
 
   // The figures that are reported come from those same measurements.
-  claim if succeeds {
-    identical(result.cap_length, arc_length.measure(result.cap).estimate())
-      and identical(result.armhole_length, length_of_all(request.armhole).estimate())
-      and identical(result.error, result.cap_length - result.armhole_length - request.ease)
-  }
+  claim if succeeds { has_true_figures(request, result) }
 
   // The width is kept, and the height is an allowed one.
   claim if succeeds {
@@ -59,13 +55,7 @@ pub fn fit(request: Request) -> Fit {
   claim if succeeds { has_height(result.cap, result.height) }
 
   // Each notch is walked to from its own end of the fitted cap.
-  claim if succeeds {
-    identical(arc_length.point_along(result.cap, request.notches.front), some(result.front_notch))
-      and identical(
-        arc_length.point_along(result.cap.reversed(), request.notches.back),
-        some(result.back_notch),
-      )
-  }
+  claim if succeeds { has_true_notches(request.notches, result) }
 
   // There's seam between the notches, on both of the edges that are sewn together.
   claim if succeeds {
@@ -77,6 +67,30 @@ pub fn fit(request: Request) -> Fit {
   claim if succeeds { crossing.find(result.cap) is none }
   claim if succeeds {
     every piece in request.armhole { crossing.find(piece) is none }
+  }
+
+  // A refusal's reason is true, and so are the figures and places that it gives.
+  claim if fails refusal {
+    is_true_of_pattern(request, refusal)
+      or is_true_of_cap(request, nearest_height(request, length_of_all(request.armhole)), refusal)
+  }
+
+  // A sound pattern is never refused if the height that the search finds passes the checks.
+  claim if is_sound(request)
+      and fits_at(request, nearest_height(request, length_of_all(request.armhole))) {
+    succeeds
+  }
+
+  // Nor is it refused for a fold or for its notches until the rest of the tolerance has been tried.
+  claim if fails refusal {
+    armhole = length_of_all(request.armhole)
+    longest = armhole.high + request.ease + request.tolerance
+    if refusal is :fit_crosses(_, _)
+        or (refusal is :notches_overlap(:cap, reach, _) and reach < longest) {
+      every share in [0.0, 0.5, -0.5, 1.0, -1.0] {
+        not fits_at(request, fallback_height(request, armhole, share))
+      }
+    }
   }
 
   check_armhole(request.armhole)
@@ -105,6 +119,17 @@ fn may_another_length_fit(request: Request, armhole: Length, refusal: Refusal) -
 
 // Reshapes the draft to one height, and accepts the result only if it passes every check.
 fn fit_at(request: Request, armhole: Length, height: F64) -> Fit {
+  proved require identical(armhole, length_of_all(request.armhole))
+  claim succeeds == fits_at(request, height)
+  claim if succeeds {
+    identical(result.height, height)
+      and identical(result.cap, draft_at(request, height))
+      and has_true_figures(request, result)
+      and has_true_notches(request.notches, result)
+  }
+
+  claim if fails refusal { is_true_of_cap(request, height, refusal) }
+
   curve = cap.stretched(request.cap, height / cap.height(request.cap))
   length = arc_length.measure(curve)
 
@@ -135,6 +160,12 @@ fn check_armhole(pieces: [Spline]) {
     every piece in pieces { crossing.find(piece) is none }
   }
 
+  claim if fails refusal {
+    refusal is :armhole_crosses(index, near)
+      and index < pieces.size
+      and identical(crossing.find(pieces[index]), some(near))
+  }
+
   for index, piece in pieces {
     if crossing.find(piece) is some(near) { fail Refusal.armhole_crosses(index, near) }
   }
@@ -153,6 +184,8 @@ fn check_draft(draft: Spline) {
 }
 
 fn nearest_height(request: Request, armhole: Length) -> F64 {
+  claim is_nearest(request, result, armhole.estimate() + request.ease, request.tolerance * 0.1)
+
   height_for(request, armhole.estimate() + request.ease, request.tolerance * share_of_tolerance)
 }
 
@@ -166,6 +199,8 @@ fn fallback_height(request: Request, armhole: Length, share: F64) -> F64 {
 
 // Returns the allowed height at which the cap comes nearest to the target length, or within `aim`.
 fn height_for(request: Request, target: F64, aim: F64) -> F64 {
+  claim is_nearest(request, result, target, aim)
+
   draft = request.cap
   draft_height = cap.height(draft)
   search.best_height(request.cap_height, aim, tried => {
