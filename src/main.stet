@@ -25,12 +25,27 @@ fn report_error(exit_code: u8, message: Str) -> u8 {
 }
 
 fn main() -> u8 {
-  // Apart from --help, only a fit is ever written, so a refusal comes with no curve.
+  // Apart from --help, all that's written is the fit of the pattern that was read, once. So a
+  // refusal comes with no curve.
   claim before io.write_stdout(output) {
-    any fitting.fit(_) returned fitted { output == pattern_file.format(fitted).bytes }
+    any io.Reader.read_all(_, _) returned source {
+      pattern_file.parse(source) returns request
+        and fitting.fit(request) returns fitted
+        and output == pattern_file.format(fitted).bytes
+    }
   }
 
+  claim io.write_stdout.calls.size <= 1, io.Reader.read_all.calls.size <= 1
   claim never uses Stdout except [io.write_stdout, cli.read, cli.report]
+
+  // A fit is never held back, and the exit code says what happened.
+  claim after fitting.fit(_) returned _ { io.write_stdout called }
+  claim if io.write_stdout called {
+    result == if io.write_stdout returned _ { 0 } else { 3 }
+  }
+
+  claim if fitting.fit failed _ { result == 1 }
+  claim if pattern_file.parse failed _ { result == 2 }
 
   options = cli.read<Options>("fit-cap") catch e { return cli.report(e) }
   request = pattern_file.parse(io.reader_or_stdin(options.file?.path()).read_all()) catch e {

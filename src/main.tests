@@ -21,6 +21,8 @@ test "fits a pattern from a file or from standard input" with scenarios {
     expect run_command("blouse.json") == CommandResult { stdout: fitted_blouse }
     expect run_command("", input: blouse) == CommandResult { stdout: fitted_blouse }
     expect run_command("-", input: blouse) == CommandResult { stdout: fitted_blouse }
+    expect run_command("blouse.json", input: blouse.replace("110", "150"))
+      == CommandResult { stdout: fitted_blouse }
   })
 }
 
@@ -88,6 +90,7 @@ test "input that can't be read or understood exits with 2" with scenarios {
       == CommandResult { exit_code: 2, stderr: "fit-cap: \"x\": no such file or folder\n" }
     expect run_edited("110", "170")
       == CommandResult { exit_code: 2, stderr: "fit-cap: \"cap_height\": min is above max\n" }
+    expect run_command("--quiet blouse.json") is CommandResult { exit_code: 2, stdout: "", .. }
     expect run_command("--help").stdout.starts_with("usage: fit-cap [FILE]")
   })
 }

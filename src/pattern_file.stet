@@ -23,7 +23,22 @@ data PatternFile {
 PatternFile is Json
 
 pub fn parse(source: [u8]) -> Request {
-  file = json.decode_strict<PatternFile>(source, accepts_non_finite: false)
+  to_request(json.decode_strict<PatternFile>(source, accepts_non_finite: false))
+}
+
+spec fn has_points(curve: Spline, points: [[Number; 2]]) -> Bool {
+  curve.points.size == points.size and every index, point in curve.points {
+    point.x == points[index][0] and point.y == points[index][1]
+  }
+}
+
+fn to_request(file: PatternFile) -> Request {
+  // No piece or point is lost, moved or reordered, and each number goes to its own field.
+  claim has_points(result.cap, file.cap), result.armhole.size == file.armhole.size
+  claim every index, piece in result.armhole { has_points(piece, file.armhole[index]) }
+  claim result.ease == file.ease, result.tolerance == file.tolerance
+  claim result.cap_height == file.cap_height, result.notches == file.notches
+
   Request {
     armhole: file.armhole.map(piece => to_spline(piece)),
     cap: to_spline(file.cap),
