@@ -24,20 +24,38 @@ pub fn height(cap: Spline) -> F64 {
 pub fn stretched(cap: Spline, factor: F64) -> Spline {
   claim identical(result.start(), cap.start()), identical(result.end(), cap.end())
 
+  // No point is added or lost, and all of those between the ends are stretched alike.
+  claim result.points.size == cap.points.size
+  claim every index in 1..cap.points.size - 1 {
+    identical(result.points[index], moved(cap.points[index], cap.start(), upward(cap), factor))
+  }
+
   up = upward(cap)
   last = cap.points.size - 1
   points = List.filled_by(cap.points.size, index => {
     point = cap.points[index]
-    rise = up * (point - cap.start()).dot(up)
 
     // The ends are on the line, but rounding would move them.
-    if index == 0 or index == last { point } else { point - rise + rise * factor }
+    if index == 0 or index == last { point } else { moved(point, cap.start(), up, factor) }
   })
 
   Spline { points }
 }
 
-fn upward(cap: Spline) -> Point { (cap.end() - cap.start()).perpendicular() / width(cap) }
+fn moved(point: Point, start: Point, up: Point, factor: F64) -> Point {
+  rise = up * (point - start).dot(up)
+  point - rise + rise * factor
+}
+
+// Returns a unit vector at right angles to the underarm line.
+fn upward(cap: Spline) -> Point {
+  claim if is_on_table(cap.start()) and is_on_table(cap.end()) and width(cap) >= 0.01 {
+    (result.x * result.x + result.y * result.y - 1).abs() <= 1e-14
+      and result.dot(cap.end() - cap.start()).abs() <= 1e-9
+  }
+
+  (cap.end() - cap.start()).perpendicular() / width(cap)
+}
 
 // Returns the farthest from 0 that a cubic with these control values gets.
 fn peak(values: [F64]) -> F64 {
@@ -61,4 +79,30 @@ fn peak(values: [F64]) -> F64 {
   }
 
   farthest
+}
+
+// Rounding can only be bounded for numbers of a known size. This is 10 m, if they're millimeters.
+pub spec fn is_on_table(point: Point) -> Bool { point.x.abs() <= 1e4 and point.y.abs() <= 1e4 }
+
+// A stretch moves no point sideways, and multiplies each one's distance from the underarm line by
+// the factor. Both hold to within a millionth.
+pub proof fn stretch_keeps_shape(cap: Spline, factor: F64, index: Size) {
+  require 0 < index < cap.points.size - 1, 0 <= factor <= 100, width(cap) >= 0.01
+  require is_on_table(cap.start()), is_on_table(cap.end()), is_on_table(cap.points[index])
+
+  spec (start, up) = (cap.start(), upward(cap))
+  spec before = cap.points[index]
+  spec after = stretched(cap, factor).points[index]
+  claim (after - before).cross(up).abs() <= 1e-6
+  claim ((after - start).dot(up) - (before - start).dot(up) * factor).abs() <= 1e-6
+
+  move_scales_rise(before, start, up, factor)
+}
+
+proof fn move_scales_rise(point: Point, start: Point, up: Point, factor: F64) {
+  require is_on_table(point), is_on_table(start), 0 <= factor <= 100
+  require up.x.abs() <= 2, up.y.abs() <= 2, (up.x * up.x + up.y * up.y - 1).abs() <= 1e-14
+
+  spec after = moved(point, start, up, factor)
+  claim ((after - start).dot(up) - (point - start).dot(up) * factor).abs() <= 1e-6
 }

@@ -33,9 +33,23 @@ pub fn Segment.halves(self) -> (Segment, Segment) {
 
 pub fn Spline.start(self) -> Point { @points[0] }
 pub fn Spline.end(self) -> Point { @points[@points.size - 1] }
-pub fn Spline.reversed(self) -> Spline { Spline { points: @points.reversed() } }
+
+pub fn Spline.reversed(self) -> Spline {
+  claim identical(result.start(), @end()), identical(result.end(), @start())
+  claim identical(result.points, @points.reversed())
+
+  Spline { points: @points.reversed() }
+}
 
 pub fn Spline.segments(self) -> List<Segment> {
+  // The segments run from one end to the other with no gap, and use every point in order.
+  claim 3 * result.size + 1 == @points.size
+  claim every index, segment in result {
+    every corner in 0..4 {
+      identical(segment.points()[corner], @points[3 * index + corner])
+    }
+  }
+
   List.filled_by(@points.size / 3, index => Segment {
     start: @points[3 * index],
     start_handle: @points[3 * index + 1],
