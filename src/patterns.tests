@@ -1,0 +1,165 @@
+// Fits whole generated patterns, and has the model judge each answer.
+//
+// Every curve here advances steadily in one direction, so none can cross itself. The model can then
+// tell from lengths alone whether an allowed height fits.
+import vectors { vec2 }
+import ./fitting { Fit }
+import ./model
+import ./refusal { Refusal }
+import ./request { HeightRange, Notches, Request }
+import ./spline { Point, Spline }
+
+type Advance = Int where 1 <= it <= 4
+type Rise = Int where -3 <= it <= 8
+type Count = Int where 1 <= it <= 3
+type Height = Int where 1 <= it <= 12
+type Percent = Int where 0 <= it <= 100
+type EasePercent = Int where -10 <= it <= 10
+type Tenths = Int where -15 <= it <= 15
+
+data Arch { steps: [(Advance, Rise); 9], segment_count: Count }
+
+table Unit | size: F64 {
+  inch     | 1
+  mm       | 25.4
+  meter    | 0.0254
+}
+
+table Care | tolerance: F64 {
+  fine     | 0.001
+  usual    | 0.1
+  loose    | 3
+}
+
+// How far the two notches reach together: a share of the cap's length, or nearly all of it, give or
+// take some tenths of the tolerance.
+type Reach = share(Percent) | nearly_all(Tenths)
+
+// The armhole is cut to suit the draft at the `ideal` height, which may be outside the range.
+data Pattern {
+  draft: Arch,
+  pieces: [Arch; 3],
+  piece_count: Count,
+  ideal: Height,
+  limits: (Height, Height),
+  ease: EasePercent,
+  care: Care,
+  reach: Reach,
+  front_share: Percent,
+  unit: Unit,
+  turn: Percent,
+  is_mirrored: Bool,
+}
+
+// Both ends are on the x axis, and the first handle is above it.
+fn Arch.curve(self) -> Spline {
+  var points: List<Point> = [vec2(0.0, 0.0)], x = 0.0
+  last = 3 * @segment_count - 1
+  for index, (advance, rise) in @steps[..last + 1] {
+    x += F64(advance)
+    y = if index == last { 0 } else if index == 0 { Int(rise) + 4 } else { Int(rise) }
+    points.push(vec2(x, F64(y)))
+  }
+
+  Spline { points }
+}
+
+// Resizes a curve, and lays it down somewhere else at the pattern's angle.
+fn Pattern.place(self, shape: Spline, scale: F64) -> Spline {
+  angle = F64(@turn) * 0.0628
+  side = if @is_mirrored { -1.0 } else { 1.0 }
+  Spline {
+    points: shape.points.map(point => {
+      (vec2(point.x + 70, point.y * side - 30) * scale).rotate(vec2(angle.cos(), angle.sin()))
+    }),
+  }
+}
+
+fn Pattern.request(self) -> Request {
+  unit = @unit.size
+  cap = @place(@draft.curve(), unit)
+  target = model.length(model.at_height(cap, F64(@ideal) * unit))
+  ease = target * F64(@ease) / 100
+  tolerance = @care.tolerance * unit
+  pieces = @pieces[..@piece_count].map(arch => arch.curve())
+  scale = (target - ease) / total_length(pieces)
+  reach = match @reach {
+    :share(percent) => target * F64(percent) / 100
+    :nearly_all(tenths) => max(target + tolerance * F64(tenths) / 10, 0)
+  }
+
+  Request {
+    armhole: pieces.map(piece => @place(piece, scale)),
+    cap,
+    ease,
+    tolerance,
+    cap_height: HeightRange {
+      min: F64(min(@limits.0, @limits.1)) * unit,
+      max: F64(max(@limits.0, @limits.1)) * unit,
+    },
+    notches: Notches {
+      front: reach * F64(@front_share) / 100,
+      back: reach * F64(100 - @front_share) / 100,
+    },
+  }
+}
+
+fn total_length(pieces: [Spline]) -> F64 {
+  var sum = 0.0
+  for piece in pieces { sum += model.length(piece) }
+  sum
+}
+
+test "a pattern is fitted by the rules, or no allowed height fits it" (pattern: Pattern) {
+  request = pattern.request()
+
+  // The model's lengths are this good.
+  error = 5e-5 * pattern.unit.size
+  fitted = fitting.fit(request) catch refusal { return expect_no_fit(request, refusal, error) }
+  expect_rules(request, fitted, error)
+}
+
+fn expect_rules(request: Request, fitted: Fit, error: F64) {
+  armhole = total_length(request.armhole)
+  length = model.length(fitted.cap)
+  expect (length - armhole - request.ease).abs() <= request.tolerance + error
+  expect fitted.error.abs() <= request.tolerance
+  expect (fitted.error - (length - armhole - request.ease)).abs() <= error
+  expect (fitted.armhole_length - armhole).abs() <= error
+  expect (fitted.cap_length - length).abs() <= error
+
+  expect fitted.cap.start() == request.cap.start() and fitted.cap.end() == request.cap.end()
+  expect request.cap_height.min <= fitted.height <= request.cap_height.max
+  expect (model.height(fitted.cap) - fitted.height).abs() <= error
+
+  // Laid on the x axis at one height, the draft and the fitted cap are the same curve.
+  drawn = model.at_height(request.cap, fitted.height).points
+  reshaped = model.at_height(fitted.cap, fitted.height).points
+  expect reshaped.size == drawn.size
+  for index, point in reshaped { expect (point - drawn[index]).length() <= error }
+
+  notches = request.notches
+  expect notches.front + notches.back < min(armhole, length) + error
+  expect (fitted.front_notch - model.point_along(fitted.cap, notches.front)).length() <= error
+  expect (fitted.back_notch - model.point_along(fitted.cap, length - notches.back)).length()
+    <= error
+}
+
+fn expect_no_fit(request: Request, refusal: Refusal, error: F64) {
+  armhole = total_length(request.armhole)
+  target = armhole + request.ease
+  shortest = model.length(model.at_height(request.cap, request.cap_height.min))
+  longest = model.length(model.at_height(request.cap, request.cap_height.max))
+  reach = request.notches.front + request.notches.back
+  most = target + request.tolerance
+  least = target - request.tolerance
+
+  expect match refusal {
+    :too_short(miss) => longest < least + error and (miss.length - longest).abs() <= error
+    :too_long(miss) => shortest > most - error and (miss.length - shortest).abs() <= error
+    :too_close_to_call(_) => min((longest - least).abs(), (shortest - most).abs()) <= error
+    :notches_overlap(:armhole, _, _) => reach > armhole - error
+    :notches_overlap(:cap, _, _) => reach > min(longest, most) - error
+    else => false
+  }
+}
