@@ -134,6 +134,19 @@ test "the sides of a corner of 0.005 degrees touch" {
   expect find(shape) is some(point) and model.folds_near(shape, point)
 }
 
+test "a corner of 0.46 degrees beside a short handle is a fold" {
+  shape = curve([
+    (0.102179, 0.725517),
+    (0.183962, 1.747852),
+    (2.68615, 0.235987),
+    (2.647125, 0.219052),
+    (8.608938, 2.749114),
+    (0.745608, -1.644549),
+    (0.680487, 0.96076),
+  ])
+  expect find(shape) is some(point) and model.folds_near(shape, point)
+}
+
 test "a cusp is found wherever it is in its segment, and however it's stretched" {
   // This is (t², t³) for one unit of t, with the cusp at 0.
   t = -F64(each(1..40)) / 40

@@ -71,6 +71,14 @@ pub fn crosses_near(shape: Spline, place: Point) -> Bool {
 // Returns whether the curve turns back there to within half a degree, or all but stops, as it does
 // in a hairpin that's too tight to tell from a cusp.
 pub fn folds_near(shape: Spline, place: Point) -> Bool {
+  // Beside a short handle, even these chords misjudge a corner, so the handles are asked first.
+  for at in 3..shape.points.size - 1 by 3 {
+    corner = shape.points[at]
+    (back, on) = (shape.points[at - 1] - corner, shape.points[at + 1] - corner)
+    is_fold = back.dot(on) > 0 and back.cross(on).abs().atan2(back.dot(on)).to_degrees() < 0.5
+    if is_fold and (corner - place).length() < 0.002 { return true }
+  }
+
   points = samples(shape, 50_000)
   for at in 1..points.size - 1 {
     (back, on) = (points[at - 1] - points[at], points[at + 1] - points[at])
