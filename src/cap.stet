@@ -11,8 +11,12 @@ pub fn width(cap: Spline) -> F64 { (cap.end() - cap.start()).length() }
 pub fn height(cap: Spline) -> F64 {
   up = upward(cap)
   var highest = 0.0
-  for segment in cap.segments() {
-    rises = segment.points().map(point => (point - cap.start()).dot(up))
+  segments = cap.segments()
+  for index, segment in segments {
+    var rises = segment.points().map(point => (point - cap.start()).dot(up))
+
+    // The far end is on the line, and a stretch leaves it there, so its rounding mustn't count.
+    if index == segments.size - 1 { rises[3] = 0 }
     highest = max(highest, peak(rises))
   }
 

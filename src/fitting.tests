@@ -59,6 +59,13 @@ test "a draft with no width or no height is refused" {
   }) fails :flat_draft
 }
 
+test "a draft that's all but flat is fitted at any angle" {
+  angle = F64(each(0..20)) * 0.3
+  thin = curve([(0, 0), (60, 5e-7), (180, 4e-7), (240, 0)])
+  turned = thin.points.map(point => point.rotate(vec2(angle.cos(), angle.sin())))
+  expect fit(Request { ..tent(), cap: Spline { points: turned } }).cap_length.is_near(300, 1e-6)
+}
+
 test "what the arithmetic can't promise is refused" {
   expect fit(Request { ..tent(), tolerance: 1e-15 }) fails :beyond_precision
 
