@@ -31,8 +31,10 @@ def length(points, steps):
     return total
 
 
-def check(cap, armhole_length, steps):
-    ease, tolerance = 20, 1e-3
+ease, tolerance = 20, 1e-3
+
+
+def run(cap, armhole_length):
     pattern = {
         "armhole": [[[0, 0], [0, 0], [armhole_length, 0], [armhole_length, 0]]],
         "cap": [[point.real, point.imag] for point in cap],
@@ -41,12 +43,20 @@ def check(cap, armhole_length, steps):
         "cap_height": {"min": 0, "max": 1000},
         "notches": {"front": 80, "back": 95},
     }
-    output = subprocess.check_output([os.environ["PROGRAM"]], input=json.dumps(pattern).encode())
-    fitted = [complex(x, y) for x, y in json.loads(output)["cap"]]
+    command = [os.environ["PROGRAM"]]
+    return subprocess.run(command, input=json.dumps(pattern), capture_output=True, text=True)
+
+
+def check(cap, armhole_length, steps):
+    finished = run(cap, armhole_length)
+    assert finished.returncode == 0, finished.stderr
+    written = json.loads(finished.stdout)
+    fitted = [complex(x, y) for x, y in written["cap"]]
 
     assert (len(fitted), fitted[0], fitted[-1]) == (len(cap), cap[0], cap[-1])
     error = length(fitted, steps) - armhole_length - ease
     assert abs(error) <= tolerance, error
+    assert abs(written["error"] - error) <= tolerance / 100, (written["error"], error)
 
 
 def bell(t):
@@ -57,7 +67,18 @@ def spiral(t):
     return (10 + 100 * t) * complex(math.cos(300 * t), math.sin(300 * t))
 
 
+def curl(t):
+    u = 2.6 * t - 1.3
+    return complex(170 + 3 * (u**3 - u), 90 - 3 * u**2)
+
+
 check(traced(bell, 100_000), armhole_length=450, steps=2)
 
 # A spiral never advances in one direction for long, so it's the slow case for finding crossings.
 check(traced(spiral, 600), armhole_length=20_000, steps=64)
+
+# Each segment of this loop is under a millionth of the cap's width.
+loop = traced(curl, 200_000)
+refused = run([0j, 0j, loop[0]] + loop + [loop[-1], 340 + 0j, 340 + 0j], armhole_length=450)
+assert (refused.returncode, refused.stdout) == (1, ""), refused.returncode
+assert "the draft cap crosses or touches itself near (170, 87)" in refused.stderr, refused.stderr
