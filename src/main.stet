@@ -39,6 +39,8 @@ fn main() -> u8 {
   claim never uses Stdout except [io.write_stdout, cli.read, cli.report]
 
   // A fit is never held back, and the exit code says what happened.
+  claim result != 0 or io.write_stdout returned _ or cli.read failed _
+  claim after pattern_file.parse(_) returned _ { fitting.fit called }
   claim after fitting.fit(_) returned _ { io.write_stdout called }
   claim if io.write_stdout called {
     result == if io.write_stdout returned _ { 0 } else { 3 }
