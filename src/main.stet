@@ -40,6 +40,7 @@ fn main() -> u8 {
 
   // A fit is never held back, and the exit code says what happened.
   claim result != 0 or io.write_stdout returned _ or cli.read failed _
+  claim result != 1 or fitting.fit failed _ or cli.read failed _
   claim after pattern_file.parse(_) returned _ { fitting.fit called }
   claim after fitting.fit(_) returned _ { io.write_stdout called }
   claim if io.write_stdout called {
