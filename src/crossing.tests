@@ -256,3 +256,13 @@ test "a corner whose sides are made of very short segments is clear" {
 
   expect_clear(polyline(corners + [(5 * angle.cos(), 5 * angle.sin())]))
 }
+
+test "a crossing that's made by a very short last segment" {
+  shape = polyline([(0, 0), (9, 0), (9, 4), (5, 3e-6), (5, -3e-6)])
+  expect_meeting(shape, 5, 0)
+}
+
+test "a very small tip that pokes through another part" {
+  tip: List<(F64, F64)> = [(5 + 1e-6, 3e-6), (5, -3e-6), (5 - 1e-6, 3e-6)]
+  expect_meeting(polyline([(0, 0), (9, 0), (9, 4)] + tip + [(0, 4)]), 5, 0)
+}
