@@ -266,3 +266,37 @@ test "a very small tip that pokes through another part" {
   tip: List<(F64, F64)> = [(5 + 1e-6, 3e-6), (5, -3e-6), (5 - 1e-6, 3e-6)]
   expect_meeting(polyline([(0, 0), (9, 0), (9, 4)] + tip + [(0, 4)]), 5, 0)
 }
+
+type Digits = Int where 3 <= it <= 10
+type StepCount = Int where 1 <= it <= 6
+
+// The curve goes over an arch, and comes back down to it in a few steps of any size.
+data Probe { step_digits: Digits, step_count: StepCount, goes_on: Bool, is_reversed: Bool }
+
+// Returns the curve, with the lowest of its steps at `tip`.
+fn Probe.curve(self, arch: Spline, tip: Point, edit rng: random.Rng) -> Spline {
+  step = F64(10).powi(-@step_digits)
+  lowest = rng.below(@step_count)
+  var corners: List<(F64, F64)> = [(9, 0), (12, 9)]
+  for index in 0..@step_count {
+    rise = if index == lowest { 0.0 } else { step * (1 + rng.float()) }
+    corners.push((tip.x - step * F64(index - lowest), tip.y + rise))
+  }
+
+  if @goes_on { corners.push((-3, 9)) }
+  shape = Spline { points: arch.points + polyline(corners).points[1..] }
+  if @is_reversed { shape.reversed() } else { shape }
+}
+
+test "a large loop is found, however small the steps that close it" (probe: Probe, seed: u32) {
+  var rng = random.new(seed)
+  arch = curve([(0, 0), (3, rng.float()), (6, rng.float()), (9, 0)])
+  place = model.samples(arch, 100)[10 + rng.below(80)]
+
+  depth = F64(10).powi(-probe.step_digits) * each(0.0, 0.5)
+  expect find(probe.curve(arch, place - vec2(0.0, depth), edit rng)) is some(point)
+    and (point - place).length() < 0.01
+
+  // Beside a speck, a near miss is only sure to be clear at a few times its size.
+  expect find(probe.curve(arch, place + vec2(0.0, 5e-5), edit rng)) is none
+}
