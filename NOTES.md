@@ -31,8 +31,9 @@
 - A pattern that's over a million times its own length from the origin may be refused, since its
   coordinates can't hold the chosen height.
 - A curve touches itself where two parts come within a billionth of its size, and at a cusp or a
-  corner that's sharper than about 0.4 degrees. A loop or a fold under a millionth of its size may
-  be ignored, but a larger one is found however short its segments are.
+  corner that's sharper than about 0.4 degrees. A loop or a fold of up to a few millionths of its
+  size may be ignored, but a larger one is found however short its segments are. Beside a segment
+  that's under a millionth, a gap of a few millionths may count as touching.
 - An armhole that's drawn as a closed ring touches itself, so it has to be given in two pieces.
 - The cap may dip across the line between its ends. Its height is taken on the side that reaches
   farther, and both sides are stretched alike.

@@ -27,10 +27,11 @@ pub fn find(curve: Spline) -> Point? {
   if size == 0 { return none }
 
   unit_curve = Spline { points: curve.points.map(point => (point - curve.start()) / size) }
-  segments = without_specks(unit_curve)
-  if segments.is_empty() { return none }
+  drawn = Part { segments: unit_curve.segments() }
+  merged = Part { segments: without_specks(unit_curve) }
 
-  meeting = try find_within(Part { segments })
+  // Merging moves the curve by up to a speck, which can pull back a tip that pokes through it.
+  meeting = try (find_within(merged) else if merged == drawn { none } else { find_loop(drawn) })
   curve.start() + meeting * size
 }
 
@@ -72,8 +73,7 @@ fn find_within(part: Part) -> Point? {
 
 // `before` ends where `after` starts, and that doesn't count as a meeting.
 fn find_across_joint(before: Part, after: Part) -> Point? {
-  heading = (before.heading() + after.heading()).normalize_or_zero()
-  if before.advances_along(heading) and after.advances_along(heading) { return none }
+  if advance_together(before, after) { return none }
 
   // Only a fold or a tiny hook is still unclear at this size, and a hook doesn't turn the heading.
   if max(before.extent(), after.extent()) <= speck {
@@ -88,6 +88,31 @@ fn find_across_joint(before: Part, after: Part) -> Point? {
     (near, far) = after.halves()
     find_between(before, far) else find_across_joint(before, near)
   }
+}
+
+// Finds a meeting that has more than a speck of the curve between its two sides. It doesn't judge
+// folds, so the part may have segments of any size.
+fn find_loop(part: Part) -> Point? {
+  if part.extent() <= speck or part.advances_along(part.heading()) { return none }
+
+  (first, second) = part.halves()
+  find_loop(first) else find_loop(second) else find_loop_across_joint(first, second)
+}
+
+fn find_loop_across_joint(before: Part, after: Part) -> Point? {
+  if advance_together(before, after) { return none }
+
+  find_past_start(after, before) else find_past_start(before.reversed(), after)
+}
+
+fn find_past_start(one: Part, other: Part) -> Point? {
+  segments = one.after_leaving(one.segments[0].start)
+  if segments.is_empty() { none } else { find_between(Part { segments }, other) }
+}
+
+fn advance_together(before: Part, after: Part) -> Bool {
+  heading = (before.heading() + after.heading()).normalize_or_zero()
+  before.advances_along(heading) and after.advances_along(heading)
 }
 
 fn find_between(one: Part, other: Part) -> Point? {
@@ -152,4 +177,22 @@ fn Part.halves(self) -> (Part, Part) {
 
   middle = @segments.size / 2
   (Part { segments: copy @segments[..middle] }, Part { segments: copy @segments[middle..] })
+}
+
+fn Part.reversed(self) -> Part {
+  Part { segments: @segments.reversed().map(segment => segment.reversed()) }
+}
+
+// Returns the rest of the part, from where it's first about two specks away from `place`.
+fn Part.after_leaving(self, place: Point) -> List<Segment> {
+  stays_near = @segments.all(segment => {
+    segment.points().all(point => (point - place).length() <= 2 * speck)
+  })
+
+  if stays_near { return [] }
+  if @extent() <= speck / 2 { return @segments }
+
+  (near, far) = @halves()
+  rest = near.after_leaving(place)
+  if rest.is_empty() { far.after_leaving(place) } else { rest + far.segments }
 }

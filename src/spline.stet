@@ -16,6 +16,10 @@ pub fn Segment.legs(self) -> [Point; 3] {
   [@start_handle - @start, @end_handle - @start_handle, @end - @end_handle]
 }
 
+pub fn Segment.reversed(self) -> Segment {
+  Segment { start: @end, start_handle: @end_handle, end_handle: @start_handle, end: @start }
+}
+
 // Cuts the segment where its parameter is 1/2, by de Casteljau's method.
 pub fn Segment.halves(self) -> (Segment, Segment) {
   first = (@start + @start_handle) / 2
