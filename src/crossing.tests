@@ -300,3 +300,7 @@ test "a large loop is found, however small the steps that close it" (probe: Prob
   // Beside a speck, a near miss is only sure to be clear at a few times its size.
   expect find(probe.curve(arch, place + vec2(0.0, 5e-5), edit rng)) is none
 }
+
+test "a corner of 20 degrees is clear, though its handle is rounded to just past it" {
+  expect_clear(curve([(0, 0), (3, 0), (10 + 1e-9, -1e-10), (10, 0), (10, 0), (0, 3.6), (0, 3.6)]))
+}
