@@ -304,3 +304,34 @@ test "a large loop is found, however small the steps that close it" (probe: Prob
 test "a corner of 20 degrees is clear, though its handle is rounded to just past it" {
   expect_clear(curve([(0, 0), (3, 0), (10 + 1e-9, -1e-10), (10, 0), (10, 0), (0, 3.6), (0, 3.6)]))
 }
+
+type RoundingDigits = Int where 6 <= it <= 15
+
+test "a corner is judged by its angle, wherever rounding leaves the points at its tip" (
+  digits: RoundingDigits,
+  is_rounded: [Bool; 5],
+  has_two_tips: Bool,
+  seed: u32,
+) {
+  var rng = random.new(seed)
+  degrees: F64 = each(0.1, 1.0, 5.0, 20.0, 90.0, 179.0)
+  side = vec2(degrees.to_radians().cos(), degrees.to_radians().sin()) * 10
+
+  // These are the corner and its two handles, with a segment of no length between if it's doubled.
+  var tip = List.filled_by(if has_two_tips { 5 } else { 2 }, index => {
+    error = vec2(rng.float() - 0.5, rng.float() - 0.5) * F64(10).powi(-digits)
+    if is_rounded[index] { error } else { Point.zero() }
+  })
+
+  // If the second side started below the first, the two really would cross, some way from the tip.
+  if has_two_tips { tip[3].y = tip[3].y.abs() }
+
+  shape = Spline {
+    points: [vec2(10.0, 0.0), vec2(7.0, 0.0), tip[0], Point.zero()] + tip[1..] + [side / 2, side],
+  }
+
+  // Two tips that don't touch make a blunt end, which may or may not count as a fold.
+  is_blunt = has_two_tips and tip[3].length() > 1e-8
+  if degrees > 0.4 { expect find(shape) is none }
+  if degrees < 0.4 and not is_blunt { expect find(shape) is not none }
+}
