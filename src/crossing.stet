@@ -18,6 +18,9 @@ const longest_bend = 16 * speck
 // A cusp, or a corner that's sharper than twice this many radians (0.4 degrees), is a fold.
 const fold_angle = 0.0035
 
+// In a part that's no larger than a speck, a handle under this share of its size only makes a hook.
+const hook_share = 0.1
+
 // Consecutive segments of the curve, or a piece of one.
 data Part { segments: List<Segment> } where segments.size > 0
 
@@ -75,9 +78,11 @@ fn find_within(part: Part) -> Point? {
 fn find_across_joint(before: Part, after: Part) -> Point? {
   if advance_together(before, after) { return none }
 
-  // Only a fold or a tiny hook is still unclear at this size, and a hook doesn't turn the heading.
+  // Only a fold or a tiny hook is still unclear at this size. A hook doesn't turn the heading, and
+  // at a sharp corner it's all that keeps the two sides from advancing.
   if max(before.extent(), after.extent()) <= speck {
-    is_fold = before.heading().dot(after.heading()) < -0.9
+    turns_back = before.heading().dot(after.heading()) < -0.9
+    is_fold = turns_back and not advance_together(before.without_hooks(), after.without_hooks())
     return if is_fold { after.segments[0].start } else { none }
   }
 
@@ -177,6 +182,22 @@ fn Part.halves(self) -> (Part, Part) {
 
   middle = @segments.size / 2
   (Part { segments: copy @segments[..middle] }, Part { segments: copy @segments[middle..] })
+}
+
+// Puts each handle that's next to its end right on it.
+fn Part.without_hooks(self) -> Part {
+  reach = @extent() * hook_share
+  Part {
+    segments: @segments.map(segment => Segment {
+      ..segment,
+      start_handle: snapped(segment.start_handle, segment.start, reach),
+      end_handle: snapped(segment.end_handle, segment.end, reach),
+    }),
+  }
+}
+
+fn snapped(handle: Point, end: Point, reach: F64) -> Point {
+  if (handle - end).length() < reach { end } else { handle }
 }
 
 fn Part.reversed(self) -> Part {
