@@ -1,12 +1,5 @@
 import random
-import ./model { Scribble, curve }
-
-// Joins the corners by straight segments, whose handles sit on their ends.
-fn polyline(corners: [(F64, F64)]) -> Spline {
-  var points: List<(F64, F64)> = [corners[0]]
-  for at in 1..corners.size { points.extend([corners[at - 1], corners[at], corners[at]]) }
-  curve(points)
-}
+import ./model { Scribble, curve, polyline }
 
 // Each case is also tried turned, moved and resized, which brings in rounding.
 fn find_in_each_position(shape: Spline) -> Point? {

@@ -255,3 +255,50 @@ test "a sharp corner that would be pressed into a fold is refused" {
     notches: Notches { front: 1, back: 1 },
   }) fails :fit_crosses(_, _)
 }
+
+// A cap with two thin spikes, whose corners are of these angles. The first stands up, so it closes
+// as the cap is raised. The second lies level, so it closes as the cap is lowered.
+fn two_spikes(upright_degrees: F64, level_degrees: F64) -> Spline {
+  upright_gap = 100 * upright_degrees.to_radians().tan()
+  level_gap = 50 * level_degrees.to_radians().tan()
+  model.polyline([
+    (0, 0),
+    (100, 0),
+    (100, 100),
+    (100 + upright_gap, 0),
+    (200, 0),
+    (250, 50),
+    (300, 50),
+    (250, 50 + level_gap),
+    (300, 80),
+    (400, 0),
+  ])
+}
+
+test "a draft that fits as it's drawn isn't refused because other heights fold" {
+  draft = two_spikes(0.42, 0.42)
+  fitted = fit(Request {
+    ..tent(),
+    armhole: [line(model.length(draft))],
+    cap: draft,
+    ease: 50,
+    tolerance: 200,
+    cap_height: HeightRange { min: 0, max: 1000 },
+  })
+
+  expect 95 < fitted.height < 105 and not model.crosses(fitted.cap)
+}
+
+test "a cap is found between the height that the notches need and the one that folds" {
+  // The notches need a cap of 57,000, and from about 68,500 its corner is a fold.
+  fitted = fit(Request {
+    ..tent(),
+    armhole: [line(100_000)],
+    ease: each(-25_000.0, -45_000.0),
+    tolerance: 40_000,
+    cap_height: HeightRange { min: 0, max: 1e6 },
+    notches: Notches { front: 28_000, back: 29_000 },
+  })
+
+  expect 57_000 < fitted.cap_length < 68_500
+}

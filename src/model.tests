@@ -6,6 +6,13 @@ pub fn curve(points: [(F64, F64)]) -> Spline {
   Spline { points: points.map(((x, y)) => vec2(x, y)) }
 }
 
+// Joins the corners by straight segments, whose handles sit on their ends.
+pub fn polyline(corners: [(F64, F64)]) -> Spline {
+  var points: List<(F64, F64)> = [corners[0]]
+  for at in 1..corners.size { points.extend([corners[at - 1], corners[at], corners[at]]) }
+  curve(points)
+}
+
 // Points on a small grid often coincide or line up, which makes cusps, folds and loops.
 pub type Coordinate = Int where -8 <= it <= 8
 pub data GridPoint { x: Coordinate, y: Coordinate }
