@@ -93,6 +93,12 @@ pub fn fit(request: Request) -> Fit {
     }
   }
 
+  // If the draft fits at the height that it's drawn at, no other height's fold gets it refused.
+  claim if fails refusal {
+    drawn = cap.height(request.cap)
+    if refusal is :fit_crosses(_, _) and is_allowed(request, drawn) { not fits_at(request, drawn) }
+  }
+
   check_armhole(request.armhole)
   armhole = armhole_length(request.armhole)
   check_notches(request.notches, :armhole, armhole)

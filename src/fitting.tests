@@ -302,3 +302,35 @@ test "a cap is found between the height that the notches need and the one that f
 
   expect 57_000 < fitted.cap_length < 68_500
 }
+
+type Hundredths = Int where 41 <= it <= 60
+type Percent = Int where 0 <= it <= 100
+
+// The pattern is made to suit the draft at a `known` height, which may still fold.
+test "if one height fits, so does any range that holds it" (
+  corners: (Hundredths, Hundredths),
+  known: Percent,
+  error: Percent,
+  room: Percent,
+  reach: (Percent, Percent),
+) {
+  draft = two_spikes(F64(corners.0) / 100, F64(corners.1) / 100)
+  height = 75 + F64(known) / 2
+  length = model.length(model.at_height(draft, height))
+  tolerance = each(10.0, 100.0, 400.0)
+  request = Request {
+    armhole: [line(2000)],
+    cap: draft,
+    ease: length - 2000 + tolerance * F64(error - 50) / 51,
+    tolerance,
+    cap_height: HeightRange { min: height, max: height },
+    notches: Notches { front: 100, back: length - 100.01 - F64(room * room) / 20 },
+  }
+
+  _ = fit(request) catch :fit_crosses(_, _) { return }
+
+  range = HeightRange { min: height * F64(reach.0) / 100, max: height + F64(reach.1) * 5 }
+  fitted = fit(Request { ..request, cap_height: range })
+  expect (model.length(fitted.cap) - 2000 - request.ease).abs() <= tolerance + model_error
+  expect request.notches.front + request.notches.back < model.length(fitted.cap)
+}
