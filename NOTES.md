@@ -25,8 +25,9 @@
 - The search aims for a tenth of the tolerance, so even a draft that already fits may be adjusted.
   More is used at an end of the allowed range of heights.
 - If that cap has no seam between its notches, or touches itself, then the exact length is tried,
-  then half of the tolerance either way, and then all of it but a few billionths of the length. A
-  refusal describes the first cap.
+  then half of the tolerance either way, and then all of it but a few billionths of the length.
+  Last come the allowed height that's nearest to the draft's, and a cap that's just long enough for
+  its notches. A refusal describes the first cap.
 - A cap that's off by just the tolerance at an end of the range is refused as too close to tell.
 - A pattern that's over a million times its own length from the origin may be refused, since its
   coordinates can't hold the chosen height.

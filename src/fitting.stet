@@ -23,8 +23,25 @@ pub data Fit {
 // The search aims well inside the tolerance, which leaves room for its own quick measurements.
 const share_of_tolerance = 0.1
 
-// If the nearest cap can't be used, these errors are tried in turn, as shares of the tolerance.
-const fallback_shares: List<F64> = [0, 0.5, -0.5, 1, -1]
+type Fallback =
+  | off_by(share: F64)  // The cap is too long by this share of the tolerance.
+  | as_drawn            // The height is the draft's, or the allowed one that's nearest to it.
+  | just_past_notches   // The cap is just long enough to have seam between its notches.
+
+// If the nearest cap can't be used, these are tried in turn.
+//
+// A fold that a stretch makes only gets worse as the stretch goes on, and the draft has none. So if
+// any height fits, then so does the one that's nearest to the draft's, of those that the range, the
+// tolerance and the notches allow. That's always one of the last four.
+const fallbacks: List<Fallback> = [
+  :off_by(0),
+  :off_by(0.5),
+  :off_by(-0.5),
+  :off_by(1),
+  :off_by(-1),
+  :as_drawn,
+  :just_past_notches,
+]
 
 // A height that's under this share of a cap's width or length is put down to rounding.
 const rounding_share = 1e-9
@@ -87,9 +104,11 @@ pub fn fit(request: Request) -> Fit {
     longest = armhole.high + request.ease + request.tolerance
     if refusal is :fit_crosses(_, _)
         or (refusal is :notches_overlap(:cap, reach, _) and reach < longest) {
-      every share in [0.0, 0.5, -0.5, 1.0, -1.0] {
-        not fits_at(request, fallback_height(request, armhole, share))
-      }
+      not fits_at(request, fallback_height(request, armhole, :as_drawn))
+        and not fits_at(request, fallback_height(request, armhole, :just_past_notches))
+        and every share in [0.0, 0.5, -0.5, 1.0, -1.0] {
+          not fits_at(request, fallback_height(request, armhole, :off_by(share)))
+        }
     }
   }
 
@@ -105,16 +124,34 @@ pub fn fit(request: Request) -> Fit {
   check_draft(request.cap)
 
   fit_at(request, armhole, nearest_height(request, armhole)) catch refusal {
-    if may_another_length_fit(request, armhole, refusal) {
-      for share in fallback_shares {
-        return fit_at(request, armhole, fallback_height(request, armhole, share)) catch _ {
-          continue
-        }
-      }
-    }
-
-    fail refusal
+    if not may_another_length_fit(request, armhole, refusal) { fail refusal }
+    first_fallback(request, armhole) else fail refusal
   }
+}
+
+fn first_fallback(request: Request, armhole: Length) -> Fit? {
+  proved require identical(armhole, length_of_all(request.armhole))
+  claim if result is some(fitted) {
+    is_allowed(request, fitted.height)
+      and fits_at(request, fitted.height)
+      and identical(fitted.cap, draft_at(request, fitted.height))
+      and has_true_figures(request, fitted)
+      and has_true_notches(request.notches, fitted)
+  }
+
+  claim if result is none {
+    every fallback in fallbacks {
+      not fits_at(request, fallback_height(request, armhole, fallback))
+    }
+  }
+
+  for fallback in fallbacks {
+    return fit_at(request, armhole, fallback_height(request, armhole, fallback)) catch _ {
+      continue
+    }
+  }
+
+  none
 }
 
 // Another length within the tolerance may open a fold, or leave room for the notches.
@@ -195,12 +232,29 @@ fn nearest_height(request: Request, armhole: Length) -> F64 {
   height_for(request, armhole.estimate() + request.ease, request.tolerance * share_of_tolerance)
 }
 
-// Returns the height at which the cap is too long by this share of the tolerance. It stops just
-// short of the whole tolerance, so that the search's own error can't take the cap outside it.
-fn fallback_height(request: Request, armhole: Length, share: F64) -> F64 {
-  aim = (armhole.high + max(request.ease + request.tolerance, 0)) * rounding_share
-  slack = max(request.tolerance - 3 * aim, 0)
-  height_for(request, armhole.estimate() + request.ease + slack * share, aim)
+// Each search stops a little inside its limit, so that its own error can't take the cap past that.
+fn fallback_height(request: Request, armhole: Length, fallback: Fallback) -> F64 {
+  claim is_allowed(request, result)
+  claim if fallback is :as_drawn and is_allowed(request, cap.height(request.cap)) {
+    identical(result, cap.height(request.cap))
+  }
+
+  match fallback {
+    :off_by(share) => {
+      aim = (armhole.high + max(request.ease + request.tolerance, 0)) * rounding_share
+      slack = max(request.tolerance - 3 * aim, 0)
+      height_for(request, armhole.estimate() + request.ease + slack * share, aim)
+    }
+    :as_drawn => {
+      (drawn, range) = (cap.height(request.cap), request.cap_height)
+      if drawn > range.max { range.max } else if drawn >= range.min { drawn } else { range.min }
+    }
+    :just_past_notches => {
+      reach = request.notches.front + request.notches.back
+      aim = reach * rounding_share
+      height_for(request, reach + 3 * aim, aim)
+    }
+  }
 }
 
 // Returns the allowed height at which the cap comes nearest to the target length, or within `aim`.
