@@ -84,6 +84,17 @@ test "the rarer refusals say why too" with scenarios {
   })
 }
 
+test "a cap that's too far from the origin isn't blamed on the tolerance" with scenarios {
+  with_tool(() => {
+    // Out here, a coordinate is good to a ten-thousandth, and the tolerance is 40.
+    far_away = "[0, 1e12], [0, 1000000000010], [200, 1000000000010], [200, 1e12]"
+    expect run_with_cap(far_away, 82) == refused(
+      "the cap is drawn so far from the origin that its coordinates can't hold a height of 82, "
+        + "so move it nearer"
+    )
+  })
+}
+
 test "input that can't be read or understood exits with 2" with scenarios {
   with_tool(() => {
     expect run_command("x")
