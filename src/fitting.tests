@@ -85,6 +85,30 @@ test "a cap isn't called too short because its coordinates can't reach the great
   }) fails :beyond_precision
 }
 
+type Digits = Int where 0 <= it <= 15
+
+test "a pattern that fits is only refused for the precision that it really lacks" (
+  distance_digits: Digits,
+  tolerance_digits: Digits,
+  ease: Percent,
+  turn: Percent,
+) {
+  distance = F64(10).powi(distance_digits)
+  tolerance = F64(10).powi(1 - tolerance_digits)
+  heading = vec2(F64(turn).cos(), F64(turn).sin())
+  points = tent().cap.points.map(point => (point + vec2(0.0, distance)).rotate(heading))
+  _ = fit(Request { ..tent(), cap: Spline { points }, ease: F64(ease), tolerance }) catch refusal {
+    // The cap measures from 280 to 380, and a coordinate is good to about 16 digits.
+    if refusal is :beyond_precision {
+      expect tolerance < max(380 * 1e-9, distance * 1e-15)
+    } else {
+      expect distance > 280 * 1e6
+    }
+
+    return
+  }
+}
+
 test "a cap or an armhole with a loop is refused" {
   looped = curve([(0, 0), (400, 200), (-200, 200), (200, 0)])
   expect fit(Request { ..tent(), cap: looped }) fails :draft_crosses(_)
