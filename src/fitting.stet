@@ -179,7 +179,7 @@ fn fit_at(request: Request, armhole: Length, height: F64) -> Fit {
   // Far from the origin, coordinates can be too coarse to hold the height that was chosen. This
   // comes first, since the length of such a curve says nothing about that height.
   is_at_height = (cap.height(curve) - height).abs() <= length.high * rounding_share
-  if not is_at_height { fail Refusal.beyond_precision }
+  if not is_at_height { fail Refusal.too_far_from_origin(height) }
 
   check_length(request, height, length, armhole)
   check_notches(request.notches, :cap, length)

@@ -70,7 +70,12 @@ test "what the arithmetic can't promise is refused" {
   expect fit(Request { ..tent(), tolerance: 1e-15 }) fails :beyond_precision
 
   far_away = Spline { points: tent().cap.points.map(point => point + vec2(0.0, 1e15)) }
-  expect fit(Request { ..tent(), cap: far_away, ease: 21, tolerance: 0.5 }) fails :beyond_precision
+  expect fit(Request {
+    ..tent(),
+    cap: far_away,
+    ease: 21,
+    tolerance: 0.5,
+  }) fails :too_far_from_origin(_)
 }
 
 test "a cap isn't called too short because its coordinates can't reach the greatest height" {
@@ -82,7 +87,7 @@ test "a cap isn't called too short because its coordinates can't reach the great
     ease: 32.4,
     tolerance: 0.5,
     cap_height: HeightRange { min: 50, max: 100 },
-  }) fails :beyond_precision
+  }) fails :too_far_from_origin(_)
 }
 
 type Digits = Int where 0 <= it <= 15
@@ -102,7 +107,7 @@ test "a pattern that fits is only refused for the precision that it really lacks
     if refusal is :beyond_precision {
       expect tolerance < max(380 * 1e-9, distance * 1e-15)
     } else {
-      expect distance > 280 * 1e6
+      expect refusal is :too_far_from_origin(_) and distance > 280 * 1e6
     }
 
     return

@@ -104,7 +104,9 @@ spec fn is_true_of_cap(request: Request, height: F64, refusal: Refusal) -> Bool 
   is_long_at_least = height == request.cap_height.min and least > 0
   is_within = is_surely_within(request, length, armhole)
 
-  if not has_height(curve, height) { return refusal is :beyond_precision }
+  if not has_height(curve, height) {
+    return refusal is :too_far_from_origin(told) and identical(told, height)
+  }
 
   match refusal {
     :too_short(told) => identical(told, miss) and is_short_at_greatest and most < -request.tolerance

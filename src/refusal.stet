@@ -12,6 +12,7 @@ pub type Refusal =
   | too_close_to_call(Miss)
   | notches_overlap(seam: Seam, reach: F64, length: F64)
   | beyond_precision
+  | too_far_from_origin(height: F64)
 
 pub type Seam = armhole | cap
 
@@ -36,6 +37,8 @@ pub fn Refusal.message(self) -> Text {
       + "so no seam is left between them for the ease"
     :beyond_precision =>
       "the tolerance is finer than a pattern of this size and position can be measured or written"
+    :too_far_from_origin(height) => "the cap is drawn so far from the origin "
+      + "that its coordinates can't hold a height of {figure(height)}, so move it nearer"
   }
 }
 
