@@ -239,6 +239,18 @@ fn fallback_height(request: Request, armhole: Length, fallback: Fallback) -> F64
     identical(result, cap.height(request.cap))
   }
 
+  // The others go by the length that they name, to within a few billionths.
+  claim if fallback is :off_by(share) {
+    aim = (armhole.high + max(request.ease + request.tolerance, 0)) * 1e-9
+    error = max(request.tolerance - 3 * aim, 0) * share
+    is_nearest(request, result, armhole.estimate() + request.ease + error, aim)
+  }
+
+  claim if fallback is :just_past_notches {
+    reach = request.notches.front + request.notches.back
+    is_nearest(request, result, reach + 3 * (reach * 1e-9), reach * 1e-9)
+  }
+
   match fallback {
     :off_by(share) => {
       aim = (armhole.high + max(request.ease + request.tolerance, 0)) * rounding_share

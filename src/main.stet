@@ -50,6 +50,13 @@ fn main() -> u8 {
   claim if fitting.fit failed _ { result == 1 }
   claim if pattern_file.parse failed _ { result == 2 }
 
+  // It only stops before the fit if the arguments or the pattern can't be read.
+  claim fitting.fit called
+    or cli.read failed _
+    or io.reader_or_stdin failed _
+    or io.Reader.read_all failed _
+    or pattern_file.parse failed _
+
   options = cli.read<Options>("fit-cap") catch e { return cli.report(e) }
   request = pattern_file.parse(io.reader_or_stdin(options.file?.path()).read_all()) catch e {
     return report_error(exit_bad_input, "{e}")
