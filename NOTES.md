@@ -10,7 +10,14 @@
 - **Is touching the same as crossing?** It's taken to be, since such a piece can't be cut out.
 - **What about an armhole that crosses itself?** It's taken as an impossible shape, and refused.
 - **What about a draft that touches itself, where a stretch would part it?** It's taken as an
-  impossible shape too, and refused as it's drawn, whatever its height.
+  impossible shape too, and refused as it's drawn, whatever its height. The alternative is to
+  check only the fitted cap.
+- **What about a cap that's off by just the tolerance, at an end of the range?** A length is only
+  known between two bounds, so it's refused as too close to tell. The alternative is to accept it,
+  and risk being about a billionth of its length outside the tolerance.
+- **What about a cap that's over a million times its own length from the origin?** It's refused if
+  its coordinates can't hold the chosen height to a billionth of its length. The alternative is to
+  accept any height that they can hold, if it's in the range and the cap fits.
 
 ## Rules that must always hold
 1. The cap I get measures my armhole plus my ease, within my tolerance.
@@ -28,13 +35,12 @@
   then half of the tolerance either way, and then all of it but a few billionths of the length.
   Last come the allowed height that's nearest to the draft's, and a cap that's just long enough for
   its notches. A refusal describes the first cap.
-- A cap that's off by just the tolerance at an end of the range is refused as too close to tell.
-- A pattern that's over a million times its own length from the origin may be refused, since its
-  coordinates can't hold the chosen height.
 - A curve touches itself where two parts come within a billionth of its size, and at a cusp or a
   corner that's sharper than about 0.4 degrees. A loop or a fold of up to a few millionths of its
   size may be ignored, but a larger one is found however short its segments are. Beside a segment
   that's under a millionth, a gap of a few millionths may count as touching.
+- The time grows with the number of segments, but with its square for a curve that winds around
+  itself again and again. A spiral of 400 turns takes seconds, and one of 1,600 about a minute.
 - An armhole that's drawn as a closed ring touches itself, so it has to be given in two pieces.
 - The cap may dip across the line between its ends. Its height is taken on the side that reaches
   farther, and both sides are stretched alike.
