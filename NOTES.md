@@ -1,23 +1,10 @@
 # Notes
 
 ## Open questions about the spec
-- **How may the cap be reshaped?** The spec only says that the height changes and the width doesn't.
-  The draft is stretched evenly, at right angles to the line between its underarm ends. So the seam
-  below each notch changes its shape too, and the notch is then marked again at its distance.
-- **How are notches given?** As two distances along the seam, one from each underarm end. They hold
-  for the armhole and the cap alike, so the two can't disagree.
-- **May the ease be zero or negative?** The spec says that a cap is "usually" longer, so yes.
-- **Is touching the same as crossing?** It's taken to be, since such a piece can't be cut out.
-- **What about an armhole that crosses itself?** It's taken as an impossible shape, and refused.
-- **What about a draft that touches itself, where a stretch would part it?** It's taken as an
-  impossible shape too, and refused as it's drawn, whatever its height. The alternative is to
-  check only the fitted cap.
-- **What about a cap that's off by just the tolerance, at an end of the range?** A length is only
-  known between two bounds, so it's refused as too close to tell. The alternative is to accept it,
-  and risk being about a billionth of its length outside the tolerance.
-- **What about a cap that's over a million times its own length from the origin?** It's refused if
-  its coordinates can't hold the chosen height to a billionth of its length. The alternative is to
-  accept any height that they can hold, if it's in the range and the cap fits.
+- **Which is the crown's side of a seam that curls around one of its ends,** so that it runs from
+  back to front over the crown? It's taken to be the side that faces up at the crown, since the
+  other is inside the cap.
+- **May `--svg` name the pattern's own file?** That would destroy the pattern, so it exits with 2.
 
 ## Rules that must always hold
 1. The cap I get measures my armhole plus my ease, within my tolerance.
@@ -27,8 +14,27 @@
    ease is between them.
 5. I never get a cap that crosses itself.
 6. If an allowed height fits, I get a cap. If I'm refused, I'm told the true reason and get no curve.
+7. Every point of my cutting line is the allowance away from the nearest point of the seam, within
+   0.1 mm, and the line never crosses itself or the seam.
+8. The seam and the notches on my sheet are those of the printed result, at true size and never
+   mirrored.
+9. My shoulder notch is between the other two, and shares the ease as I asked.
 
 ## Other rules that a user may notice
+The owner has settled these:
+- The draft is stretched evenly, at right angles to the line between its underarm ends. So the seam
+  below each notch changes its shape too, and the notch is then marked again at its distance.
+- The front and back notches are given as distances along the seam, one from each underarm end. They
+  hold for the armhole and the cap alike.
+- The ease may be zero or negative.
+- Touching is the same as crossing.
+- An armhole that crosses itself is refused.
+- A draft that touches itself is refused as it's drawn, even if a stretch would part it.
+- A cap that's off by just the tolerance, at an end of the range, is refused as too close to tell.
+- A cap that's over a million times its own length from the origin is refused if its coordinates
+  can't hold the chosen height to a billionth of its length.
+
+The fit:
 - The search aims for a tenth of the tolerance, so even a draft that already fits may be adjusted.
   More is used at an end of the allowed range of heights.
 - If that cap has no seam between its notches, or touches itself, then the exact length is tried,
@@ -45,5 +51,20 @@
 - The cap may dip across the line between its ends. Its height is taken on the side that reaches
   farther, and both sides are stretched alike.
 - A draft has no height if that's under a billionth of its width, and no width below 1e-100.
-- Every field is required, an unknown field is an error, and no number may be beyond ±1e100.
+- Every field but `shoulder` and `sheet` is required, a null or an unknown field is an error, and no
+  number may be beyond ±1e100.
 - Numbers in the result aren't rounded, so the curve that's written is the one that was measured.
+
+The shoulder and the sheet:
+- A shoulder that's within a billionth of the seam's length of another notch is on it, and refused.
+- The two sides tie for the crown if they differ by under a billionth of the cap's width or height.
+- At an underarm end, a handle that's under a millionth of the cap's length doesn't set the seam's
+  direction, since it's put down to rounding.
+- The cutting line is made of short straight steps, and is usually within 0.01 mm of the allowance.
+  It uses up to 0.095 mm to reach an end that's a little too near to another part of the seam.
+- An allowance of under 0.05 mm is drawn as 0.05 mm, which keeps the line clear of the seam.
+- A hollow whose mouth is no wider than twice the allowance is left out, however wide it is inside.
+  A notch in there is still marked to the nearest point of the cutting line, even across the seam.
+- The sheet is one page, as large as the drawing needs. The notches' labels are inside the seam, so
+  they stay on the piece when it's cut out.
+- FILE is replaced whole or not at all. It stays written if the result then can't be printed.
