@@ -7,6 +7,8 @@ import io
 import system
 import ./fitting
 import ./pattern_file
+import ./refusal { Refusal }
+import ./shoulder
 
 // Reshapes a sleeve cap to measure its armhole plus ease, and prints it as JSON.
 data Options {
@@ -24,6 +26,8 @@ fn report_error(exit_code: u8, message: Str) -> u8 {
   io.report(exit_code, "fit-cap: {system.unquoted_line(message)}")
 }
 
+fn refuse(refusal: Refusal) -> u8 { report_error(exit_refused, "refused: {refusal.message()}") }
+
 fn main() -> u8 {
   // Apart from --help, all that's written is the fit of the pattern that was read, once. So a
   // refusal comes with no curve.
@@ -31,7 +35,8 @@ fn main() -> u8 {
     any io.Reader.read_all(_, _) returned source {
       pattern_file.parse(source) returns request
         and fitting.fit(request) returns fitted
-        and output == pattern_file.format(fitted).bytes
+        and shoulder.notch(request, fitted) returns notch
+        and output == pattern_file.format(fitted, notch).bytes
     }
   }
 
@@ -40,14 +45,15 @@ fn main() -> u8 {
 
   // A fit is never held back, and the exit code says what happened.
   claim result != 0 or io.write_stdout returned _ or cli.read failed _
-  claim result != 1 or fitting.fit failed _ or cli.read failed _
+  claim result != 1 or fitting.fit failed _ or shoulder.notch failed _ or cli.read failed _
   claim after pattern_file.parse(_) returned _ { fitting.fit called }
-  claim after fitting.fit(_) returned _ { io.write_stdout called }
+  claim after fitting.fit(_) returned _ { shoulder.notch called }
+  claim after shoulder.notch(_, _) returned _ { io.write_stdout called }
   claim if io.write_stdout called {
     result == if io.write_stdout returned _ { 0 } else { 3 }
   }
 
-  claim if fitting.fit failed _ { result == 1 }
+  claim if fitting.fit failed _ or shoulder.notch failed _ { result == 1 }
   claim if pattern_file.parse failed _ { result == 2 }
 
   // It only stops before the fit if the arguments or the pattern can't be read.
@@ -62,11 +68,10 @@ fn main() -> u8 {
     return report_error(exit_bad_input, "{e}")
   }
 
-  fit = fitting.fit(request) catch refusal {
-    return report_error(exit_refused, "refused: {refusal.message()}")
-  }
+  fit = fitting.fit(request) catch refusal { return refuse(refusal) }
+  shoulder_notch = shoulder.notch(request, fit) catch refusal { return refuse(refusal) }
 
-  io.write_stdout(pattern_file.format(fit)) catch e {
+  io.write_stdout(pattern_file.format(fit, shoulder_notch)) catch e {
     return report_error(exit_output_lost, "the output is incomplete: {e}")
   }
 

@@ -113,3 +113,32 @@ test "lost output exits with 3" with scenarios {
     expect process.wait_for_exit(1m) == 3
   })
 }
+
+fn with_field(pattern: Str, field: Str) -> Text { pattern.replace(`"ease"`, field + `, "ease"`) }
+
+const shoulder_field = `"shoulder": {"front_pieces": 1, "front_share": 0.4}`
+
+test "the shoulder notch comes after the back notch, and nothing else changes" with scenarios {
+  with_tool(() => {
+    line = `"shoulder_notch": [163.91522871691745, 140.0359774709579],`
+    expect run_command("", input: with_field(blouse, shoulder_field)) == CommandResult {
+      stdout: fitted_blouse.replace(`"cap_height"`, line + "\n  \"cap_height\""),
+    }
+  })
+}
+
+test "a shoulder that isn't between the notches is refused" with scenarios {
+  with_tool(() => {
+    pattern = with_field(blouse, shoulder_field)
+    expect run_command("", input: pattern.replace(`"front": 80`, `"front": 225`)) == refused(
+      "the shoulder is 220.021 along the armhole from the front underarm, "
+        + "which isn't between the notches at 225 and 347.667"
+    )
+
+    tight = pattern.replace(`"ease": 25`, `"ease": -10`).replace("0.4", "1")
+    expect run_command("", input: tight.replace(`"front": 80`, `"front": 215`)) == refused(
+      "the shoulder is 210.02 along the cap from the front underarm, "
+        + "which isn't between the notches at 215 and 337.666"
+    )
+  })
+}

@@ -2,7 +2,7 @@
 import json { Json }
 import vectors { vec2 }
 import ./fitting { Fit }
-import ./request { HeightRange, Notches, Number, Request, Tolerance }
+import ./request { HeightRange, Notches, Number, Request, Shoulder, Tolerance, leaves_a_back }
 import ./spline { Point, Spline }
 
 type Points = List<[Number; 2]>
@@ -18,9 +18,12 @@ data PatternFile {
   tolerance: Tolerance,
   cap_height: HeightRange,
   notches: Notches,
+  shoulder: Shoulder?,
 }
+  where leaves_a_back(shoulder, armhole.size),
+    "shoulder.front_pieces must leave at least one piece of the armhole for the back"
 
-PatternFile is Json
+PatternFile is Json { null_is_none = false }
 
 pub fn parse(source: [u8]) -> Request {
   to_request(json.decode_strict<PatternFile>(source, accepts_non_finite: false))
@@ -38,6 +41,7 @@ fn to_request(file: PatternFile) -> Request {
   claim every index, piece in result.armhole { has_points(piece, file.armhole[index]) }
   claim result.ease == file.ease, result.tolerance == file.tolerance
   claim result.cap_height == file.cap_height, result.notches == file.notches
+  claim result.shoulder == file.shoulder
 
   Request {
     armhole: file.armhole.map(piece => to_spline(piece)),
@@ -46,6 +50,7 @@ fn to_request(file: PatternFile) -> Request {
     tolerance: file.tolerance,
     cap_height: file.cap_height,
     notches: file.notches,
+    shoulder: file.shoulder,
   }
 }
 
@@ -54,15 +59,21 @@ fn to_spline(points: Points) -> Spline {
 }
 
 // Numbers are written in full, so that the curve that's read back is the one that was measured.
-pub fn format(fit: Fit) -> Text {
+pub fn format(fit: Fit, shoulder_notch: Point?) -> Text {
   points = fit.cap.points.map(point => pair(point)).join(",\n    ")
+  shoulder = if shoulder_notch is some(notch) {
+    "\n  \"shoulder_notch\": {pair(notch)},"
+  } else {
+    ""
+  }
+
   """
     \{
       "cap": [
         {points}
       ],
       "front_notch": {pair(fit.front_notch)},
-      "back_notch": {pair(fit.back_notch)},
+      "back_notch": {pair(fit.back_notch)},{shoulder}
       "cap_height": {fit.height},
       "armhole_length": {fit.armhole_length},
       "cap_length": {fit.cap_length},

@@ -44,10 +44,26 @@ test "a mistake is named" {
   expect problem("ease", "easy") == "line 4: easy isn't allowed here. Did you mean ease?"
 }
 
+fn problem_with(field: Str) -> Text { problem(`"ease"`, field + `, "ease"`) }
+
+test "a mistake in the shoulder is named" {
+  good = `"shoulder": {"front_pieces": 1, "front_share": 0.4}`
+  expect problem_with(good) == "none"
+  expect problem_with(good.replace("1", "0")) == `"shoulder.front_pieces": must be at least 1`
+  expect problem_with(good.replace("1", "1.5")) == `"shoulder.front_pieces": must be a whole number`
+  expect problem_with(good.replace("1", "2"))
+    == "shoulder.front_pieces must leave at least one piece of the armhole for the back"
+  expect problem_with(good.replace("0.4", each("-0.1", "1.1")))
+    == `"shoulder.front_share": must be from 0 to 1`
+  expect problem_with(`"shoulder": {"front_pieces": 1}`) == `"shoulder.front_share": is needed`
+  expect problem_with(`"shoulder": null`).starts_with(`"shoulder": `)
+}
+
 data Written {
   cap: List<[F64; 2]>,
   front_notch: [F64; 2],
   back_notch: [F64; 2],
+  shoulder_notch: [F64; 2]?,
   cap_height: F64,
   armhole_length: F64,
   cap_length: F64,
@@ -56,9 +72,9 @@ data Written {
 
 Written is Json
 
-test "what's written reads back exactly" (seed: u32) {
+test "what's written reads back exactly" (seed: u32, has_shoulder: Bool) {
   var rng = random.new(seed)
-  n = List.filled_by(16, _ => (rng.float() - 0.5) * F64(10).powi(rng.below(200) - 100))
+  n = List.filled_by(18, _ => (rng.float() - 0.5) * F64(10).powi(rng.below(200) - 100))
   fit = Fit {
     cap: curve([(n[0], n[1]), (n[2], n[3]), (n[4], n[5]), (n[6], n[7])]),
     front_notch: vec2(n[8], n[9]),
@@ -69,10 +85,12 @@ test "what's written reads back exactly" (seed: u32) {
     error: n[15],
   }
 
-  expect json.decode_strict<Written>(format(fit)) == Written {
+  shoulder_notch: Point? = if has_shoulder { vec2(n[16], n[17]) } else { none }
+  expect json.decode_strict<Written>(format(fit, shoulder_notch)) == Written {
     cap: [[n[0], n[1]], [n[2], n[3]], [n[4], n[5]], [n[6], n[7]]],
     front_notch: [n[8], n[9]],
     back_notch: [n[10], n[11]],
+    shoulder_notch: if has_shoulder { [n[16], n[17]] } else { none },
     cap_height: n[12],
     armhole_length: n[13],
     cap_length: n[14],

@@ -6,7 +6,8 @@ import vectors { vec2 }
 import ./fitting { Fit }
 import ./model
 import ./refusal { Refusal }
-import ./request { HeightRange, Notches, Request }
+import ./request { HeightRange, Notches, Request, Shoulder }
+import ./shoulder
 import ./spline { Point, Spline }
 
 type Advance = Int where 1 <= it <= 4
@@ -162,4 +163,39 @@ fn expect_no_fit(request: Request, refusal: Refusal, error: F64) {
     :notches_overlap(:cap, _, _) => reach > min(longest, most) - error
     else => false
   }
+}
+
+test "the shoulder is where the model walks to, or isn't between the notches" (
+  pattern: Pattern,
+  has_two_in_front: Bool,
+  share: Percent,
+) {
+  asked = Shoulder {
+    front_pieces: if has_two_in_front { 2 } else { 1 },
+    front_share: F64(share) / 100,
+  }
+
+  request = Request {
+    ..Pattern { ..pattern, piece_count: 3, limits: (1, 12) }.request(),
+    shoulder: asked,
+  }
+
+  fitted = fitting.fit(request) catch _ { return }
+
+  (armhole, cap) = (total_length(request.armhole), model.length(fitted.cap))
+  on_armhole = total_length(request.armhole[..asked.front_pieces])
+  on_cap = on_armhole + asked.front_share * (cap - armhole)
+  room = min(
+    min(on_armhole, on_cap) - request.notches.front,
+    min(armhole - on_armhole, cap - on_cap) - request.notches.back,
+  )
+
+  error = 1e-4 * pattern.unit.size
+  notch = shoulder.notch(request, fitted) catch _ {
+    expect room < error
+    return
+  }
+
+  expect room > -error
+  expect notch is some(point) and (point - model.point_along(fitted.cap, on_cap)).length() <= error
 }

@@ -13,6 +13,7 @@ pub type Refusal =
   | notches_overlap(seam: Seam, reach: F64, length: F64)
   | beyond_precision
   | too_far_from_origin(height: F64)
+  | shoulder_outside(seam: Seam, distance: F64, front: F64, back: F64)
 
 pub type Seam = armhole | cap
 
@@ -39,6 +40,9 @@ pub fn Refusal.message(self) -> Text {
       "the tolerance is finer than a pattern of this size and position can be measured or written"
     :too_far_from_origin(height) => "the cap is drawn so far from the origin "
       + "that its coordinates can't hold a height of {figure(height)}, so move it nearer"
+    :shoulder_outside(seam, distance, front, back) =>
+      "the shoulder is {figure(distance)} along the {seam.name} from the front underarm, "
+        + "which isn't between the notches at {figure(front)} and {figure(back)}"
   }
 }
 

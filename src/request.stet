@@ -12,8 +12,15 @@ pub data HeightRange { min: Distance, max: Distance } where min <= max, "min is 
 // Each is a distance along the seam from its own underarm end, on the armhole and the cap alike.
 pub data Notches { front: Distance, back: Distance }
 
+pub type PieceCount = Int where it >= 1, "must be at least 1"
+pub type Share = F64 where 0 <= it <= 1, "must be from 0 to 1"
+
+// The armhole's first `front_pieces` pieces are its front, which takes `front_share` of the ease.
+pub data Shoulder { front_pieces: PieceCount, front_share: Share }
+
 pub HeightRange is Json
 pub Notches is Json
+pub Shoulder is Json
 
 pub data Request {
   armhole: List<Spline>,  // It has a piece for each part of the garment that it crosses.
@@ -22,4 +29,9 @@ pub data Request {
   tolerance: Tolerance,
   cap_height: HeightRange,
   notches: Notches,
+  shoulder: Shoulder? = none,
+} where leaves_a_back(shoulder, armhole.size)
+
+pub fn leaves_a_back(shoulder: Shoulder?, piece_count: Int) -> Bool {
+  if shoulder is some(asked) { asked.front_pieces < piece_count } else { true }
 }

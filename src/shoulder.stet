@@ -1,0 +1,73 @@
+// Places the notch that meets the shoulder seam. It's marked on a cap that's already fitted, so it
+// has no say in the height.
+import ./arc_length
+import ./fitting { Fit }
+import ./refusal { Refusal, Seam }
+import ./request { Notches, Request, Shoulder }
+import ./spline { Point }
+
+// Notches that are closer than this share of the seam's length may only differ by rounding.
+const rounding_share = 1e-9
+
+// Returns none if the pattern doesn't ask for a shoulder notch.
+pub fn notch(request: Request, fit: Fit) -> Point? {
+  claim if request.shoulder is none { succeeds and result is none }
+
+  // It's walked to from the front underarm, past the armhole's front and its share of the ease.
+  claim if succeeds and request.shoulder is some(asked) {
+    result is not none
+      and identical(result, arc_length.point_along(fit.cap, on_cap(request, asked, fit)))
+  }
+
+  // It's never on or beyond another notch, on either of the edges that are sewn together.
+  claim if succeeds and request.shoulder is some(asked) {
+    (front, back) = (request.notches.front, request.notches.back)
+    front < on_armhole(request, asked) < fit.armhole_length - back
+      and front < on_cap(request, asked, fit) < fit.cap_length - back
+  }
+
+  // It's only refused if it isn't clear of them, on the seam that the refusal names.
+  claim if fails refusal {
+    request.shoulder is some(asked) and match refusal {
+      :shoulder_outside(:armhole, distance, _, _) => identical(distance, on_armhole(request, asked))
+        and not is_clear(request.notches, distance, fit.armhole_length)
+      :shoulder_outside(:cap, distance, _, _) => identical(distance, on_cap(request, asked, fit))
+        and not is_clear(request.notches, distance, fit.cap_length)
+      else => false
+    }
+  }
+
+  shoulder = try request.shoulder
+  pieces = request.armhole[..shoulder.front_pieces]
+  front_length = arc_length.total(pieces.map(piece => arc_length.measure(piece))).estimate()
+  check_between(request.notches, :armhole, front_length, fit.armhole_length)
+
+  along_cap = front_length + shoulder.front_share * (fit.cap_length - fit.armhole_length)
+  check_between(request.notches, :cap, along_cap, fit.cap_length)
+
+  point = arc_length.point_along(fit.cap, along_cap)
+    else panic("a shoulder that was checked is past the cap's end")
+  point
+}
+
+fn check_between(notches: Notches, seam: Seam, distance: F64, length: F64) {
+  (front, back) = (notches.front, length - notches.back)
+  rounding = length.abs() * rounding_share
+  if not (front + rounding < distance < back - rounding) {
+    fail Refusal.shoulder_outside(seam, distance, front, back)
+  }
+}
+
+// These two are the shoulder's distances from the front underarm.
+spec fn on_armhole(request: Request, asked: Shoulder) -> F64 {
+  front = request.armhole[..asked.front_pieces]
+  arc_length.total(front.map(piece => arc_length.measure(piece))).estimate()
+}
+
+spec fn on_cap(request: Request, asked: Shoulder, fit: Fit) -> F64 {
+  on_armhole(request, asked) + asked.front_share * (fit.cap_length - fit.armhole_length)
+}
+
+spec fn is_clear(notches: Notches, distance: F64, length: F64) -> Bool {
+  notches.front + length.abs() * 1e-9 < distance < length - notches.back - length.abs() * 1e-9
+}

@@ -1,0 +1,48 @@
+import vectors { vec2 }
+import ./model { polyline }
+import ./request { HeightRange }
+
+// The armhole's pieces measure 100, 30 and 150. With an ease of 20, the cap's sides are 150 each.
+fn tent(front_pieces: Int, front_share: F64) -> Request {
+  Request {
+    armhole: [100.0, 30.0, 150.0].map(length => polyline([(0, 0), (length, 0)])),
+    cap: polyline([(0, 0), (120, 20), (240, 0)]),
+    ease: 20,
+    tolerance: 1e-6,
+    cap_height: HeightRange { min: 50, max: 90 },
+    notches: Notches { front: 50, back: 75 },
+    shoulder: Shoulder { front_pieces, front_share },
+  }
+}
+
+fn fitted_notch(request: Request) -> Point {
+  notch(request, fitting.fit(request)) else panic("no shoulder was asked for")
+}
+
+test "the notch is past the front by the front's share of the ease" {
+  (pieces, share, distance) = each((1, 0.0, 100.0), (2, 0.25, 135.0), (2, 1.0, 150.0))
+  expect (fitted_notch(tent(pieces, share)) - vec2(0.8, 0.6) * distance).length() < 1e-6
+}
+
+test "the ease that's shared is the cap's real one, and not the one that was asked for" {
+  request = Request { ..tent(2, 0.5), ease: 24, tolerance: 5 }
+  expect (fitted_notch(request) - vec2(0.8, 0.6) * 140).length() < 1e-6
+}
+
+test "on the armhole, the shoulder may be next to a notch but not on it" {
+  (front, back) = each((130.0, 75.0), (50.0, 150.0))
+  on = Request { ..tent(2, 0.5), notches: Notches { front, back } }
+  expect fitted_notch(on) fails :shoulder_outside(:armhole, _, _, _)
+
+  beside = Request { ..on, notches: Notches { front: front - 1e-6, back: back - 1e-6 } }
+  expect fitted_notch(beside) succeeds
+}
+
+test "a negative ease can pull the shoulder onto a notch of the cap" {
+  (front, back) = each((120.0, 75.0), (50.0, 140.0))
+  on = Request { ..tent(2, 0.5), ease: -20, notches: Notches { front, back } }
+  expect fitted_notch(on) fails :shoulder_outside(:cap, _, _, _)
+
+  beside = Request { ..on, notches: Notches { front: front - 1e-6, back: back - 1e-6 } }
+  expect fitted_notch(beside) succeeds
+}
