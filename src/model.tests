@@ -140,3 +140,21 @@ pub fn at_height(shape: Spline, wanted: F64) -> Spline {
     ),
   }
 }
+
+// Returns how far the point is from the nearest of the chords that join `corners`.
+pub fn distance(corners: [Point], point: Point) -> F64 {
+  var least = (point - corners[0]).length()
+  for at in 1..corners.size {
+    (a, b) = (corners[at - 1], corners[at])
+    is_beside = (point - a).dot(b - a) > 0 and (point - b).dot(a - b) > 0
+    away = if is_beside {
+      (b - a).cross(point - a).abs() / (b - a).length()
+    } else {
+      (point - b).length()
+    }
+
+    least = min(least, away)
+  }
+
+  least
+}
