@@ -5,7 +5,7 @@
 import ./polyline { Edge, Polyline }
 import ./spline { Point }
 
-pub type EdgeTree { line: Polyline, bulges: List<F64> }
+pub type EdgeTree { pub readonly line: Polyline, bulges: List<F64> }
 
 // The edges between two points of the line.
 data Run { from: Int, to: Int }

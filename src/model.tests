@@ -97,6 +97,8 @@ pub fn folds_near(shape: Spline, place: Point) -> Bool {
   false
 }
 
+pub fn line_crosses(corners: [Point]) -> Bool { chords_cross(corners, _ => true) }
+
 // Tries every pair of the chords that end at a chosen point.
 fn chords_cross(points: [Point], is_chosen: fn(Point) -> Bool) -> Bool {
   var ends = List<Int>()
