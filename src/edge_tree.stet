@@ -40,6 +40,8 @@ pub fn EdgeTree.nearest_edge(self, point: Point) -> Edge {
   @line.edge(nearest.index)
 }
 
+pub fn EdgeTree.distance_to(self, point: Point) -> F64 { @nearest_edge(point).distance_to(point) }
+
 fn EdgeTree.find_nearer(self, run: Run, point: Point, edit nearest: Nearest) {
   [first, second] = run.halves()
   var halves = [(first, @least_distance(first, point)), (second, @least_distance(second, point))]

@@ -7,7 +7,7 @@ test "the tree finds what trying every edge does" (corners: Corners, place: Grid
   points = corners.map(corner => vec2(F64(corner.x), F64(corner.y)))
   point = vec2(F64(place.x), F64(place.y))
   tree = EdgeTree(Polyline { points })
-  expect tree.nearest_edge(point).distance_to(point).is_near(model.distance(points, point), 1e-12)
+  expect tree.distance_to(point).is_near(model.distance(points, point), 1e-12)
 
   near = List
     .filled_by(points.size - 1, index => Int(index))
