@@ -160,3 +160,15 @@ pub fn distance(corners: [Point], point: Point) -> F64 {
 
   least
 }
+
+// Tries a cutting line's corners and the middle of each edge, in millimeters.
+pub fn keeps_allowance(line: [Point], seam: Spline, allowance: F64) -> Bool {
+  seam_points = samples(seam, 100)
+  var tried = copy line
+  for at in 1..line.size { tried.push((line[at - 1] + line[at]) / 2) }
+
+  not line_crosses(line) and tried.all(point => {
+    away = distance(seam_points, point)
+    away > 0 and (away - allowance).abs() <= 0.1
+  })
+}

@@ -25,6 +25,13 @@ pub fn Polyline.chord(self, from: Int, to: Int) -> Edge {
   Edge { start: @points[from], end: @points[to] }
 }
 
+pub fn Polyline.reversed(self) -> Polyline { Polyline { points: @points.reversed() } }
+
+// Returns the index of the point whose y is greatest.
+pub fn Polyline.highest(self) -> Int {
+  @points.find_max_by(point => point.y) else panic("a polyline has points")
+}
+
 // Returns the point that's farthest from a chord, of those that it spans, and how far that is.
 pub fn Polyline.bulge(self, from: Int, to: Int) -> (Int, F64) {
   chord = @chord(from, to)
