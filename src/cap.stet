@@ -9,18 +9,37 @@ pub fn width(cap: Spline) -> F64 { (cap.end() - cap.start()).length() }
 
 // Returns the curve's greatest distance from the underarm line. The cap has to have some width.
 pub fn height(cap: Spline) -> F64 {
+  (left, right) = reaches(cap)
+  max(left, right)
+}
+
+// Sides that differ by under this share of the cap's size tie, since turning it can round that
+// much.
+const tie_share = 1e-9
+
+// Returns the unit vector from the underarm line to the side that gives the height, or to the left
+// on a tie.
+pub fn toward_crown(cap: Spline) -> Point {
+  (left, right) = reaches(cap)
+  if right - left > max(width(cap), right) * tie_share { -upward(cap) } else { upward(cap) }
+}
+
+// Returns how far the curve gets to the left and the right of the line, going from front to back.
+fn reaches(cap: Spline) -> (F64, F64) {
   up = upward(cap)
-  var highest = 0.0
+  var lowest = 0.0, highest = 0.0
   segments = cap.segments()
   for index, segment in segments {
     var rises = segment.points().map(point => (point - cap.start()).dot(up))
 
     // The far end is on the line, and a stretch leaves it there, so its rounding mustn't count.
     if index == segments.size - 1 { rises[3] = 0 }
-    highest = max(highest, peak(rises))
+    (low, high) = extremes(rises)
+    lowest = min(lowest, low)
+    highest = max(highest, high)
   }
 
-  highest
+  (highest.abs(), lowest.abs())
 }
 
 // Multiplies each point's distance from the underarm line. Stretching the control points stretches
@@ -61,8 +80,8 @@ fn upward(cap: Spline) -> Point {
   (cap.end() - cap.start()).perpendicular() / width(cap)
 }
 
-// Returns the farthest from 0 that a cubic with these control values gets.
-fn peak(values: [F64]) -> F64 {
+// Returns the least and the greatest that a cubic with these control values gets.
+fn extremes(values: [F64]) -> (F64, F64) {
   require values.size == 4
 
   (v0, v1, v2, v3) = (values[0], values[1], values[2], values[3])
@@ -75,14 +94,16 @@ fn peak(values: [F64]) -> F64 {
   // This form of the roots stays accurate as `a` nears 0. One that doesn't exist is NaN or
   // infinite.
   q = -(b + (b * b - a * c).sqrt().copysign(b))
-  var farthest = max(v0.abs(), v3.abs())
+  var low = min(v0, v3), high = max(v0, v3)
   for t in [q / a, c / q] {
     if 0 < t < 1 {
-      farthest = max(farthest, (v0 + t * (3 * c + t * (3 * b + t * a))).abs())
+      value = v0 + t * (3 * c + t * (3 * b + t * a))
+      low = min(low, value)
+      high = max(high, value)
     }
   }
 
-  farthest
+  (low, high)
 }
 
 // Rounding can only be bounded for numbers of a known size. This is 10 m, if they're millimeters.

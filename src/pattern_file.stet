@@ -2,7 +2,7 @@
 import json { Json }
 import vectors { vec2 }
 import ./fitting { Fit }
-import ./request { HeightRange, Notches, Number, Request, Shoulder, Tolerance, leaves_a_back }
+import ./request { HeightRange, Notches, Number, Positive, Request, Sheet, Shoulder, leaves_a_back }
 import ./spline { Point, Spline }
 
 type Points = List<[Number; 2]>
@@ -15,10 +15,11 @@ data PatternFile {
   armhole: Pieces,
   cap: Points,
   ease: Number,
-  tolerance: Tolerance,
+  tolerance: Positive,
   cap_height: HeightRange,
   notches: Notches,
   shoulder: Shoulder?,
+  sheet: Sheet?,
 }
   where leaves_a_back(shoulder, armhole.size),
     "shoulder.front_pieces must leave at least one piece of the armhole for the back"
@@ -41,7 +42,7 @@ fn to_request(file: PatternFile) -> Request {
   claim every index, piece in result.armhole { has_points(piece, file.armhole[index]) }
   claim result.ease == file.ease, result.tolerance == file.tolerance
   claim result.cap_height == file.cap_height, result.notches == file.notches
-  claim result.shoulder == file.shoulder
+  claim result.shoulder == file.shoulder, result.sheet == file.sheet
 
   Request {
     armhole: file.armhole.map(piece => to_spline(piece)),
@@ -51,6 +52,7 @@ fn to_request(file: PatternFile) -> Request {
     cap_height: file.cap_height,
     notches: file.notches,
     shoulder: file.shoulder,
+    sheet: file.sheet,
   }
 }
 

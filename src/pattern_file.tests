@@ -59,6 +59,16 @@ test "a mistake in the shoulder is named" {
   expect problem_with(`"shoulder": null`).starts_with(`"shoulder": `)
 }
 
+test "a sheet is read, and a mistake in it is named" {
+  good = `"sheet": {"unit": "in", "allowance": 0.625}`
+  expect parse(sample.replace(`"ease"`, good + `, "ease"`)).sheet
+    == Sheet { unit: :inch, allowance: 0.625 }
+  expect problem_with(good.replace("in", each("inch", "m", "MM"))).starts_with(`"sheet.unit": `)
+  expect problem_with(good.replace("0.625", each("0", "-1")))
+    == `"sheet.allowance": must be above 0, and at most 1e100`
+  expect problem_with(`"sheet": {"allowance": 1}`) == `"sheet.unit": is needed`
+}
+
 data Written {
   cap: List<[F64; 2]>,
   front_notch: [F64; 2],

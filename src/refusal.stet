@@ -1,4 +1,5 @@
-// The reasons for not fitting a cap, and their words.
+// The reasons for not fitting a cap or drawing its sheet, and their words.
+import ./request { Sheet, Unit }
 import ./spline { Point }
 
 pub type Refusal =
@@ -14,6 +15,8 @@ pub type Refusal =
   | beyond_precision
   | too_far_from_origin(height: F64)
   | shoulder_outside(seam: Seam, distance: F64, front: F64, back: F64)
+  | unlikely_unit(unit: Unit, meters: F64)
+  | no_cutting_line(sheet: Sheet, near: Point)
 
 pub type Seam = armhole | cap
 
@@ -43,6 +46,11 @@ pub fn Refusal.message(self) -> Text {
     :shoulder_outside(seam, distance, front, back) =>
       "the shoulder is {figure(distance)} along the {seam.name} from the front underarm, "
         + "which isn't between the notches at {figure(front)} and {figure(back)}"
+    :unlikely_unit(unit, meters) => "the sheet's unit is probably wrong: in {unit.symbol}, "
+      + "the cap and its two margins come to {figure(meters)} m, which is over 3 m"
+    :no_cutting_line(sheet, near) =>
+      "no cutting line can keep an allowance of {sheet.allowance} {sheet.unit.symbol}: "
+        + "near {place(near)} it would come too close to another part of the seam"
   }
 }
 

@@ -5,7 +5,7 @@ import ./spline { Spline }
 // Lengths are squared, which would overflow for numbers much larger than these.
 pub type Number = F64 where -1e100 <= it <= 1e100, "must be from -1e100 to 1e100"
 pub type Distance = F64 where 0 <= it <= 1e100, "must be from 0 to 1e100"
-pub type Tolerance = F64 where 0 < it <= 1e100, "must be above 0, and at most 1e100"
+pub type Positive = F64 where 0 < it <= 1e100, "must be above 0, and at most 1e100"
 
 pub data HeightRange { min: Distance, max: Distance } where min <= max, "min is above max"
 
@@ -18,18 +18,30 @@ pub type Share = F64 where 0 <= it <= 1, "must be from 0 to 1"
 // The armhole's first `front_pieces` pieces are its front, which takes `front_share` of the ease.
 pub data Shoulder { front_pieces: PieceCount, front_share: Share }
 
+pub table Unit | symbol: Str | millimeters: F64 {
+  mm           | "mm"        | 1
+  cm           | "cm"        | 10
+  inch         | "in"        | 25.4
+}
+
+// `unit` is the whole pattern's.
+pub data Sheet { unit: Unit, allowance: Positive }
+
 pub HeightRange is Json
 pub Notches is Json
 pub Shoulder is Json
+pub Unit is Json { inch as "in" }
+pub Sheet is Json
 
 pub data Request {
   armhole: List<Spline>,  // It has a piece for each part of the garment that it crosses.
   cap: Spline,            // It runs from the front underarm to the back one.
   ease: Number,
-  tolerance: Tolerance,
+  tolerance: Positive,
   cap_height: HeightRange,
   notches: Notches,
   shoulder: Shoulder? = none,
+  sheet: Sheet? = none,
 } where leaves_a_back(shoulder, armhole.size)
 
 pub fn leaves_a_back(shoulder: Shoulder?, piece_count: Int) -> Bool {
