@@ -1,22 +1,26 @@
-// fit-cap [FILE]
+// fit-cap [--svg FILE] [FILE]
 //
 // Reads a pattern from the named file, or from standard input if there's none, and writes the
-// fitted sleeve cap to standard output.
+// fitted sleeve cap to standard output. With --svg, it first saves a sheet to cut from.
 import cli
 import io
 import system
 import ./fitting
 import ./pattern_file
 import ./refusal { Refusal }
+import ./sheet
 import ./shoulder
+import ./svg_file
 
 // Reshapes a sleeve cap to measure its armhole plus ease, and prints it as JSON.
 data Options {
   // JSON with armhole, cap, ease, tolerance, cap_height and notches (default: standard input)
   file: cli.FileOrDash?,
+  // also draw the cap at true size, to cut from (the pattern needs a sheet field)
+  svg: cli.File?,
 }
 
-Options is cli.Cli { file as "FILE" }
+Options is cli.Cli { file as "FILE", svg as "--svg FILE" }
 
 const exit_refused: u8 = 1
 const exit_bad_input: u8 = 2
@@ -28,8 +32,14 @@ fn report_error(exit_code: u8, message: Str) -> u8 {
 
 fn refuse(refusal: Refusal) -> u8 { report_error(exit_refused, "refused: {refusal.message()}") }
 
+// A drawing's path that can't be looked up isn't the pattern's, which was just read.
+fn would_overwrite_pattern(options: Options) -> Bool {
+  (some(pattern), some(svg)) = (options.file?.path(), options.svg?.path()) else return false
+  io.is_same_file(pattern, svg) catch _ { false }
+}
+
 fn main() -> u8 {
-  // Apart from --help, all that's written is the fit of the pattern that was read, once. So a
+  // Apart from --help, all that's printed is the fit of the pattern that was read, once. So a
   // refusal comes with no curve.
   claim before io.write_stdout(output) {
     any io.Reader.read_all(_, _) returned source {
@@ -43,33 +53,85 @@ fn main() -> u8 {
   claim io.write_stdout.calls.size <= 1, io.Reader.read_all.calls.size <= 1
   claim never uses Stdout except [io.write_stdout, cli.read, cli.report]
 
+  // All that's saved is the drawing of that same fit, once, and only if it was asked for. So a
+  // refusal or bad input leaves every file alone.
+  claim before io.save(_, saved, _) {
+    any io.Reader.read_all(_, _) returned source {
+      pattern_file.parse(source) returns request
+        and request.sheet is some(asked)
+        and fitting.fit(request) returns fitted
+        and shoulder.notch(request, fitted) returns notch
+        and sheet.draw(asked, fitted, notch) returns drawing
+        and saved == svg_file.format(drawing).bytes
+    }
+  }
+
+  claim io.save.calls.size <= 1
+  claim never uses files except [files.read, io.save]
+  claim if result == 1 or result == 2 { io.save never called }
+  claim before sheet.draw(_, _, _) {
+    any cli.read<Options> returned given { given.svg is not none }
+  }
+
+  // If there's to be a drawing, nothing is printed until it's saved.
+  claim before io.write_stdout(_) {
+    io.save returned _ or any cli.read<Options> returned given { given.svg is none }
+  }
+
   // A fit is never held back, and the exit code says what happened.
   claim result != 0 or io.write_stdout returned _ or cli.read failed _
-  claim result != 1 or fitting.fit failed _ or shoulder.notch failed _ or cli.read failed _
+  claim result != 1
+    or fitting.fit failed _
+    or shoulder.notch failed _
+    or sheet.draw failed _
+    or cli.read failed _
   claim after pattern_file.parse(_) returned _ { fitting.fit called }
   claim after fitting.fit(_) returned _ { shoulder.notch called }
-  claim after shoulder.notch(_, _) returned _ { io.write_stdout called }
+  claim after shoulder.notch(_, _) returned _ { io.write_stdout called or sheet.draw called }
+  claim after sheet.draw(_, _, _) returned _ { io.save called }
+  claim after io.save(_, _, _) returned _ { io.write_stdout called }
   claim if io.write_stdout called {
     result == if io.write_stdout returned _ { 0 } else { 3 }
   }
 
-  claim if fitting.fit failed _ or shoulder.notch failed _ { result == 1 }
+  claim if fitting.fit failed _ or shoulder.notch failed _ or sheet.draw failed _ { result == 1 }
   claim if pattern_file.parse failed _ { result == 2 }
+  claim if io.save failed _ { result == 3 }
 
-  // It only stops before the fit if the arguments or the pattern can't be read.
+  // It only stops before the fit if the arguments or the pattern can't be read, or don't suit each
+  // other.
   claim fitting.fit called
     or cli.read failed _
     or io.reader_or_stdin failed _
     or io.Reader.read_all failed _
     or pattern_file.parse failed _
+    or (result == 2 and io.is_same_file returned true)
+    or (result == 2
+      and any cli.read<Options> returned given { given.svg is not none }
+      and any pattern_file.parse returned request { request.sheet is none })
 
   options = cli.read<Options>("fit-cap") catch e { return cli.report(e) }
   request = pattern_file.parse(io.reader_or_stdin(options.file?.path()).read_all()) catch e {
     return report_error(exit_bad_input, "{e}")
   }
 
+  if options.svg is not none and request.sheet is none {
+    return report_error(exit_bad_input, `--svg needs a "sheet" field in the pattern`)
+  }
+
+  if would_overwrite_pattern(options) {
+    return report_error(exit_bad_input, "--svg names the pattern's own file")
+  }
+
   fit = fitting.fit(request) catch refusal { return refuse(refusal) }
   shoulder_notch = shoulder.notch(request, fit) catch refusal { return refuse(refusal) }
+
+  if options.svg is some(file) and request.sheet is some(asked) {
+    drawing = sheet.draw(asked, fit, shoulder_notch) catch refusal { return refuse(refusal) }
+    io.save(file.path(), svg_file.format(drawing)) catch e {
+      return report_error(exit_output_lost, "the sheet wasn't saved: {e}")
+    }
+  }
 
   io.write_stdout(pattern_file.format(fit, shoulder_notch)) catch e {
     return report_error(exit_output_lost, "the output is incomplete: {e}")

@@ -1,5 +1,9 @@
 // These tests run the real main on a simulated machine.
-import server/scenarios { CommandResult, run_command, start_command }
+import vectors { vec2 }
+import server/scenarios { CommandResult, read_file, run_command, start_command, write_file }
+import ./model
+import ./spline { Spline }
+import ./svg_reader
 
 const blouse: Str = embed "../examples/blouse.json"
 const fitted_blouse: Str = embed "../examples/blouse.fitted.json"
@@ -102,7 +106,7 @@ test "input that can't be read or understood exits with 2" with scenarios {
     expect run_edited("110", "170")
       == CommandResult { exit_code: 2, stderr: "fit-cap: \"cap_height\": min is above max\n" }
     expect run_command("--quiet blouse.json") is CommandResult { exit_code: 2, stdout: "", .. }
-    expect run_command("--help").stdout.starts_with("usage: fit-cap [FILE]")
+    expect run_command("--help").stdout.starts_with("usage: fit-cap [options] [FILE]")
   })
 }
 
@@ -140,5 +144,113 @@ test "a shoulder that isn't between the notches is refused" with scenarios {
       "the shoulder is 210.02 along the cap from the front underarm, "
         + "which isn't between the notches at 215 and 337.666"
     )
+  })
+}
+
+fn with_sheet(pattern: Str, unit: Str, allowance: F64) -> Text {
+  with_field(pattern, "\"sheet\": \{\"unit\": \"{unit}\", \"allowance\": {allowance}\}")
+}
+
+test "--svg saves the sheet, and prints the usual result" with scenarios {
+  with_tool(() => {
+    write_file("pattern.json", with_sheet(blouse, "mm", 10))
+    expect run_command("--svg cap.svg pattern.json") == CommandResult { stdout: fitted_blouse }
+
+    svg = read_file("cap.svg") else panic("it wasn't saved")
+    seam = Spline { points: svg_reader.path(svg, "seam") }
+    expect (seam.points[6] - seam.start() - vec2(165.0, 140.041504)).length() < 1e-5
+    expect model.keeps_allowance(svg_reader.path(svg, "cut"), seam, 10)
+  })
+}
+
+const twin_peaks = """
+  \{
+    "armhole": [[[0, 0], [0, 14], [0, 28], [0, 42]], [[0, 0], [0, 15], [0, 30], [0, 45]]],
+    "cap": [
+      [0, 0], [8, -6], [16, -12], [24, -18], [28, -15], [32, -12], [36, -9],
+      [40, -12], [44, -15], [48, -18], [56, -12], [64, -6], [72, 0]
+    ],
+    "ease": 3,
+    "tolerance": 0.05,
+    "cap_height": \{"min": 18, "max": 18\},
+    "notches": \{"front": 10, "back": 15\}
+  \}
+  """
+
+test "a cap in centimeters that's drawn crown down is turned over" with scenarios {
+  with_tool(() => {
+    expect run_command("--svg cap.svg", input: with_sheet(twin_peaks, "cm", 1.5))
+      == CommandResult { stdout: run_command("", input: twin_peaks).stdout }
+
+    svg = read_file("cap.svg") else panic("it wasn't saved")
+    seam = Spline { points: svg_reader.path(svg, "seam") }
+    [notch, on_cut] = svg_reader.line(svg, "front")
+    expect (notch - seam.start() - vec2(-80.0, 60.0)).length() < 1e-5
+    expect (on_cut - notch - vec2(9.0, 12.0)).length() < 1e-3
+    expect model.keeps_allowance(svg_reader.path(svg, "cut"), seam, 15)
+  })
+}
+
+test "without --svg, a sheet changes nothing, even one that would be refused" with scenarios {
+  with_tool(() => {
+    expect run_command("", input: with_sheet(blouse, each("mm", "cm"), 100))
+      == CommandResult { stdout: fitted_blouse }
+  })
+}
+
+test "failures come in order, and leave the old sheet alone" with scenarios {
+  with_tool(() => {
+    write_file("cap.svg", "old")
+    expect run_command("--svg cap.svg", input: with_sheet(blouse, "mm", 100)) == refused(
+      "no cutting line can keep an allowance of 100 mm: "
+        + "near (0, 100) it would come too close to another part of the seam"
+    )
+    expect run_command("--svg cap.svg", input: with_sheet(blouse, "cm", 1)) == refused(
+      "the sheet's unit is probably wrong: "
+        + "in cm, the cap and its two margins come to 4.697 m, which is over 3 m"
+    )
+
+    bad_unit = with_sheet(blouse, "cm", 100)
+    bad_shoulder = with_field(bad_unit, shoulder_field).replace(`"front": 80`, `"front": 225`)
+    bad_ease = bad_shoulder.replace(`"ease": 25`, `"ease": 90`)
+    for (pattern, exit_code, words) in [
+      (bad_unit, 1, "unit"),
+      (bad_shoulder, 1, "shoulder"),
+      (bad_ease, 1, "no allowed height fits"),
+      (bad_ease.replace("cm", "ft"), 2, "sheet.unit"),
+      (blouse.replace(`"ease": 25`, `"ease": 90`), 2, `--svg needs a "sheet"`),
+    ] {
+      ended = run_command("--svg cap.svg", input: pattern)
+      expect ended.exit_code == exit_code and ended.stdout == "" and ended.stderr.contains(words)
+    }
+
+    expect read_file("cap.svg") == "old"
+  })
+}
+
+test "a sheet that can't be saved exits with 3, and prints no result" with scenarios {
+  with_tool(() => {
+    expect run_command("--svg missing/cap.svg", input: with_sheet(blouse, "mm", 10))
+      == CommandResult {
+        exit_code: 3,
+        stderr: "fit-cap: the sheet wasn't saved: \"missing/cap.svg\": no such file or folder\n",
+      }
+  })
+}
+
+test "the sheet is never saved over the pattern" with scenarios {
+  with_tool(() => {
+    pattern = with_sheet(blouse, "mm", 10)
+    write_file("pattern.json", pattern)
+    expect run_command("--svg ./pattern.json pattern.json")
+      == CommandResult { exit_code: 2, stderr: "fit-cap: --svg names the pattern's own file\n" }
+    expect read_file("pattern.json") == pattern
+  })
+}
+
+test "a crash or a failing disk leaves the old sheet or the new one" with scenarios {
+  with_tool(() => {
+    write_file("cap.svg", "old")
+    scenarios.check_all_or_nothing("--svg cap.svg", input: with_sheet(twin_peaks, "mm", 1.5))
   })
 }

@@ -36,6 +36,17 @@ sed 's/"ease": 20/"ease": 90/' tent.json | expect_exit 1 "$PROGRAM"
 expect_text err 'no allowed height fits'
 test ! -s out
 
+sed 's/"ease"/"sheet": {"unit": "mm", "allowance": 10}, &/' tent.json > sheet.json
+expect_exit 0 "$PROGRAM" --svg cap.svg sheet.json
+expect_text out '[120, 90]'
+expect_text cap.svg 'id="cut"'
+
+mkdir folder
+for unwritable in missing/cap.svg folder tent.json/cap.svg; do
+  expect_exit 3 "$PROGRAM" --svg "$unwritable" sheet.json
+  test ! -s out
+done
+
 expect_exit 2 "$PROGRAM" missing
 expect_text err 'no such file or folder'
 
