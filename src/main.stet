@@ -85,7 +85,12 @@ fn main() -> u8 {
     or shoulder.notch failed _
     or sheet.draw failed _
     or cli.read failed _
-  claim after pattern_file.parse(_) returned _ { fitting.fit called }
+  claim after pattern_file.parse(_) returned request {
+    fitting.fit called
+      or io.is_same_file returned true
+      or (request.sheet is none and report_error(exit_code: 2) called)
+  }
+
   claim after fitting.fit(_) returned _ { shoulder.notch called }
   claim after shoulder.notch(_, _) returned _ { io.write_stdout called or sheet.draw called }
   claim after sheet.draw(_, _, _) returned _ { io.save called }
