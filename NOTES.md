@@ -67,4 +67,6 @@ The shoulder and the sheet:
   A notch in there is still marked to the nearest point of the cutting line, even across the seam.
 - The sheet is one page, as large as the drawing needs. The notches' labels are inside the seam, so
   they stay on the piece when it's cut out.
+- A sheet for a smooth cap of 100,000 segments takes under a second. One with as many sharp corners
+  takes up to half a minute at 10 mm, and longer with a far wider allowance.
 - FILE is replaced whole or not at all. It stays written if the result then can't be printed.
