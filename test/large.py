@@ -3,7 +3,9 @@
 import json
 import math
 import os
+import re
 import subprocess
+from xml.etree import ElementTree
 
 
 def traced(shape, segment_count):
@@ -34,7 +36,7 @@ def length(points, steps):
 ease, tolerance = 20, 1e-3
 
 
-def run(cap, armhole_length):
+def run(cap, armhole_length, *options, **fields):
     pattern = {
         "armhole": [[[0, 0], [0, 0], [armhole_length, 0], [armhole_length, 0]]],
         "cap": [[point.real, point.imag] for point in cap],
@@ -42,8 +44,9 @@ def run(cap, armhole_length):
         "tolerance": tolerance,
         "cap_height": {"min": 0, "max": 1000},
         "notches": {"front": 80, "back": 95},
+        **fields,
     }
-    command = [os.environ["PROGRAM"]]
+    command = [os.environ["PROGRAM"], *options]
     return subprocess.run(command, input=json.dumps(pattern), capture_output=True, text=True)
 
 
@@ -82,3 +85,22 @@ loop = traced(curl, 200_000)
 refused = run([0j, 0j, loop[0]] + loop + [loop[-1], 340 + 0j, 340 + 0j], armhole_length=450)
 assert (refused.returncode, refused.stdout) == (1, ""), refused.returncode
 assert "the draft cap crosses or touches itself near (170, 87)" in refused.stderr, refused.stderr
+
+
+def half_circle(t):
+    return 170 * complex(-math.cos(math.pi * t), math.sin(math.pi * t))
+
+
+# A half circle's cutting line is a larger one with the same center.
+sheet = {"unit": "mm", "allowance": 1200}
+drawn = run(traced(half_circle, 100_000), 170 * math.pi - ease, "--svg", "cap.svg", sheet=sheet)
+assert drawn.returncode == 0, drawn.stderr
+paths = {element.get("id"): element.get("d") for element in ElementTree.parse("cap.svg").iter()}
+seam, cut = (
+    [complex(float(x), float(y)) for x, y in re.findall(r"(\S+),(\S+)", paths[name])]
+    for name in ("seam", "cut")
+)
+center = (seam[0] + seam[-1]) / 2
+assert len(seam) == 300_001 and abs(cut[-1] - cut[0] - 2 * 1370) <= 0.01
+for start, end in zip(cut, cut[1:]):
+    assert all(abs(abs(point - center) - 1370) <= 0.01 for point in (start, (start + end) / 2))
