@@ -1,10 +1,12 @@
 # Notes
 
 ## Open questions about the spec
-- **Which is the crown's side of a seam that curls around one of its ends,** so that it runs from
-  back to front over the crown? It's taken to be the side that faces up at the crown, since the
-  other is inside the cap.
-- **May `--svg` name the pattern's own file?** That would destroy the pattern, so it exits with 2.
+- **What if `--places` would break a rule below?** Rounding moves the curve, so it can miss the
+  tolerance, move an underarm end, leave the allowed heights or touch itself. The rules are taken to
+  hold for the cap as it's printed. So another height that fits is rounded instead, and if none is
+  found, the pattern is refused with 1 and the reason.
+- **How near must a rounded notch be to its distance?** It can seldom be exact, so it's taken to be
+  near enough within two units of the last place.
 
 ## Rules that must always hold
 1. The cap I get measures my armhole plus my ease, within my tolerance.
@@ -19,6 +21,8 @@
 8. The seam and the notches on my sheet are those of the printed result, at true size and never
    mirrored.
 9. My shoulder notch is between the other two, and shares the ease as I asked.
+10. No number in a result that I get with `--places N` has more than N decimal places.
+11. Without `--places`, I get just what I got before there was such an option.
 
 ## Other rules that a user may notice
 The owner has settled these:
@@ -33,6 +37,11 @@ The owner has settled these:
 - A cap that's off by just the tolerance, at an end of the range, is refused as too close to tell.
 - A cap that's over a million times its own length from the origin is refused if its coordinates
   can't hold the chosen height to a billionth of its length.
+- If a seam curls around one of its ends, the crown's side is the one that faces up at the crown.
+- `--svg` may not name the pattern's own file, and exits with 2 if it does.
+- An allowance of under 0.05 mm is drawn as 0.05 mm, which keeps the line clear of the seam.
+- The cutting line uses up to 0.095 mm to reach an end that's a little too near to another part of
+  the seam.
 
 The fit:
 - The search aims for a tenth of the tolerance, so even a draft that already fits may be adjusted.
@@ -53,7 +62,7 @@ The fit:
 - A draft has no height if that's under a billionth of its width, and no width below 1e-100.
 - Every field but `shoulder` and `sheet` is required, a null or an unknown field is an error, and no
   number may be beyond ±1e100.
-- Numbers in the result aren't rounded, so the curve that's written is the one that was measured.
+- Without `--places`, numbers are written in full, so the curve is the one that was measured.
 
 The shoulder and the sheet:
 - A shoulder that's within a billionth of the seam's length of another notch is on it, and refused.
@@ -61,8 +70,6 @@ The shoulder and the sheet:
 - At an underarm end, a handle that's under a millionth of the cap's length doesn't set the seam's
   direction, since it's put down to rounding.
 - The cutting line is made of short straight steps, and is usually within 0.01 mm of the allowance.
-  It uses up to 0.095 mm to reach an end that's a little too near to another part of the seam.
-- An allowance of under 0.05 mm is drawn as 0.05 mm, which keeps the line clear of the seam.
 - A hollow whose mouth is no wider than twice the allowance is left out, however wide it is inside.
   A notch in there is still marked to the nearest point of the cutting line, even across the seam.
 - The sheet is one page, as large as the drawing needs. The notches' labels are inside the seam, so
@@ -70,3 +77,16 @@ The shoulder and the sheet:
 - A sheet for a smooth cap of 100,000 segments takes under a second. One with as many sharp corners
   takes up to half a minute at 10 mm, and longer with a far wider allowance.
 - FILE is replaced whole or not at all. It stays written if the result then can't be printed.
+
+Decimal places:
+- `--places N` takes 0 to 6, and rounds each number of the result on its own, with a tie going away
+  from zero. No number has trailing zeros or an exponent, and zero has no minus sign.
+- The four figures are the fit's, rounded, and aren't measured again from the rounded points. It's
+  the curve that's held to the tolerance and the allowed heights, and not those rounded figures.
+- An underarm end that's drawn with more than N places is refused, since rounding would move it.
+- If the rounded cap breaks another rule, 41 evenly spaced heights across the tolerance are tried,
+  nearest first. One between them may be missed. A refusal describes the first cap.
+- If a rounded notch is over two units of the last place from where it belongs on the rounded cap,
+  all of them are marked again on that cap. Two notches may not round to the same point.
+- The sheet shows the rounded cap and notches, so a mark may start a little off the seam.
+- Every other refusal, even a sheet's, comes before one for rounding, and its figures ignore N.
