@@ -1,10 +1,11 @@
-// fit-cap [--svg FILE] [FILE]
+// fit-cap [--svg FILE] [--places N] [FILE]
 //
 // Reads a pattern from the named file, or from standard input if there's none, and writes the
 // fitted sleeve cap to standard output. With --svg, it first saves a sheet to cut from.
 import cli
 import io
 import system
+import ./decimals { Places }
 import ./fitting
 import ./pattern_file
 import ./refusal { Refusal }
@@ -18,9 +19,11 @@ data Options {
   file: cli.FileOrDash?,
   // also draw the cap at true size, to cut from (the pattern needs a sheet field)
   svg: cli.File?,
+  // round the result to N decimal places
+  places: Places?,
 }
 
-Options is cli.Cli { file as "FILE", svg as "--svg FILE" }
+Options is cli.Cli { file as "FILE", svg as "--svg FILE", places as "--places N" }
 
 const exit_refused: u8 = 1
 const exit_bad_input: u8 = 2
@@ -46,7 +49,9 @@ fn main() -> u8 {
       pattern_file.parse(source) returns request
         and fitting.fit(request) returns fitted
         and shoulder.notch(request, fitted) returns notch
-        and output == pattern_file.format(fitted, notch).bytes
+        and any cli.read<Options> returned given {
+          output == pattern_file.format(fitted, notch, given.places).bytes
+        }
     }
   }
 
@@ -138,7 +143,7 @@ fn main() -> u8 {
     }
   }
 
-  io.write_stdout(pattern_file.format(fit, shoulder_notch)) catch e {
+  io.write_stdout(pattern_file.format(fit, shoulder_notch, options.places)) catch e {
     return report_error(exit_output_lost, "the output is incomplete: {e}")
   }
 

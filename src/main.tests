@@ -254,3 +254,198 @@ test "a crash or a failing disk leaves the old sheet or the new one" with scenar
     scenarios.check_all_or_nothing("--svg cap.svg", input: with_sheet(twin_peaks, "mm", 1.5))
   })
 }
+
+fn with_ease(ease: F64) -> Text { blouse.replace(`"ease": 25`, "\"ease\": {ease}") }
+
+test "--places rounds the points, the notches and the figures" with scenarios {
+  with_tool(() => {
+    write_file("pattern.json", with_field(with_ease(22), shoulder_field))
+    stdout = """
+      \{
+        "cap": [
+          [0, 0],
+          [35, 0],
+          [55, 23],
+          [72, 59.79],
+          [92, 103.48],
+          [115, 137.98],
+          [165, 137.98],
+          [215, 137.98],
+          [240, 105.78],
+          [264, 64.39],
+          [284, 29.9],
+          [305, 0],
+          [340, 0]
+        ],
+        "front_notch": [63, 42.24],
+        "back_notch": [268.93, 56.04],
+        "shoulder_notch": [164.24, 137.98],
+        "cap_height": 137.98,
+        "armhole_length": 442.67,
+        "cap_length": 464.68,
+        "error": 0.01
+      \}
+
+      """
+    expect run_command("--places 2 pattern.json") == CommandResult { stdout }
+  })
+}
+
+test "--places works on standard input" with scenarios {
+  with_tool(() => {
+    stdout = """
+      \{
+        "cap": [
+          [0, 0],
+          [35, 0],
+          [55, 22.8],
+          [72, 59.2],
+          [92, 102.4],
+          [115, 136.6],
+          [165, 136.6],
+          [215, 136.6],
+          [240, 104.7],
+          [264, 63.7],
+          [284, 29.6],
+          [305, 0],
+          [340, 0]
+        ],
+        "front_notch": [63.1, 42.1],
+        "back_notch": [268.7, 55.8],
+        "cap_height": 136.6,
+        "armhole_length": 442.7,
+        "cap_length": 462.7,
+        "error": 0
+      \}
+
+      """
+    expect run_command("--places 1", input: with_ease(20)) == CommandResult { stdout }
+  })
+}
+
+test "a rounded error keeps its sign" with scenarios {
+  with_tool(() => {
+    stdout = """
+      \{
+        "cap": [
+          [0, 0],
+          [35, 0],
+          [55, 23.3403],
+          [72, 60.6847],
+          [92, 105.0311],
+          [115, 140.0415],
+          [165, 140.0415],
+          [215, 140.0415],
+          [240, 107.3652],
+          [264, 65.3527],
+          [284, 30.3423],
+          [305, 0],
+          [340, 0]
+        ],
+        "front_notch": [62.7877, 42.5075],
+        "back_notch": [269.2286, 56.3759],
+        "shoulder_notch": [163.9152, 140.036],
+        "cap_height": 140.0415,
+        "armhole_length": 442.6666,
+        "cap_length": 467.6619,
+        "error": -0.0047
+      \}
+
+      """
+    expect run_command("--places 4", input: with_field(blouse, shoulder_field))
+      == CommandResult { stdout }
+  })
+}
+
+const flat_top = """
+  \{
+    "armhole": [[[0, 0], [0, 20], [0, 60], [0, 80]]],
+    "cap": [
+      [-36, 0], [-28, 6], [-20, 12], [-12, 18], [-0.125, 18], [0.125, 18], [12, 18],
+      [20, 12], [28, 6], [36, 0]
+    ],
+    "ease": 4.001,
+    "tolerance": 0.05,
+    "cap_height": \{"min": 16, "max": 20\},
+    "notches": \{"front": 7, "back": 9\}
+  \}
+  """
+
+test "a point that's on a tie goes away from zero" with scenarios {
+  with_tool(() => {
+    stdout = """
+      \{
+        "cap": [
+          [-36, 0],
+          [-28, 6],
+          [-20, 12],
+          [-12, 18],
+          [-0.13, 18],
+          [0.13, 18],
+          [12, 18],
+          [20, 12],
+          [28, 6],
+          [36, 0]
+        ],
+        "front_notch": [-30.4, 4.2],
+        "back_notch": [28.8, 5.4],
+        "cap_height": 18,
+        "armhole_length": 80,
+        "cap_length": 84,
+        "error": 0
+      \}
+
+      """
+    expect run_command("--places 2", input: flat_top) == CommandResult { stdout }
+  })
+}
+
+test "--places 0 gives whole numbers" with scenarios {
+  with_tool(() => {
+    stdout = """
+      \{
+        "cap": [
+          [0, 0],
+          [8, -6],
+          [16, -12],
+          [24, -18],
+          [28, -15],
+          [32, -12],
+          [36, -9],
+          [40, -12],
+          [44, -15],
+          [48, -18],
+          [56, -12],
+          [64, -6],
+          [72, 0]
+        ],
+        "front_notch": [8, -6],
+        "back_notch": [60, -9],
+        "cap_height": 18,
+        "armhole_length": 87,
+        "cap_length": 90,
+        "error": 0
+      \}
+
+      """
+    expect run_command("--places 0", input: twin_peaks) == CommandResult { stdout }
+  })
+}
+
+test "a refusal's words don't change with --places" with scenarios {
+  with_tool(() => {
+    ended = run_command("--places 1", input: with_ease(90))
+    expect ended == run_command("", input: with_ease(90)) and ended.stderr.contains("35.305")
+  })
+}
+
+test "a bad or missing N exits with 2, ahead of any refusal" with scenarios {
+  with_tool(() => {
+    for rest in [" 7", " 1.5", " -1", " two", "", "=", " blouse.json", " --svg cap.svg"] {
+      ended = run_command("--places{rest}", input: with_ease(90))
+      expect ended.exit_code == 2 and ended.stdout == "" and ended.stderr.contains("places")
+    }
+
+    expect run_command("--help").stdout.contains("--places N")
+  })
+}

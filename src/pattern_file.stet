@@ -1,6 +1,7 @@
 // Reads a request from JSON, and writes a fit as JSON. README.md describes both.
 import json { Json }
 import vectors { vec2 }
+import ./decimals { Places }
 import ./fitting { Fit }
 import ./request { HeightRange, Notches, Number, Positive, Request, Sheet, Shoulder, leaves_a_back }
 import ./spline { Point, Spline }
@@ -60,11 +61,10 @@ fn to_spline(points: Points) -> Spline {
   Spline { points: points.map(([x, y]) => vec2(F64(x), F64(y))) }
 }
 
-// Numbers are written in full, so that the curve that's read back is the one that was measured.
-pub fn format(fit: Fit, shoulder_notch: Point?) -> Text {
-  points = fit.cap.points.map(point => pair(point)).join(",\n    ")
+pub fn format(fit: Fit, shoulder_notch: Point?, places: Places? = none) -> Text {
+  points = fit.cap.points.map(point => pair(point, places)).join(",\n    ")
   shoulder = if shoulder_notch is some(notch) {
-    "\n  \"shoulder_notch\": {pair(notch)},"
+    "\n  \"shoulder_notch\": {pair(notch, places)},"
   } else {
     ""
   }
@@ -74,15 +74,17 @@ pub fn format(fit: Fit, shoulder_notch: Point?) -> Text {
       "cap": [
         {points}
       ],
-      "front_notch": {pair(fit.front_notch)},
-      "back_notch": {pair(fit.back_notch)},{shoulder}
-      "cap_height": {fit.height},
-      "armhole_length": {fit.armhole_length},
-      "cap_length": {fit.cap_length},
-      "error": {fit.error}
+      "front_notch": {pair(fit.front_notch, places)},
+      "back_notch": {pair(fit.back_notch, places)},{shoulder}
+      "cap_height": {decimals.format(fit.height, places)},
+      "armhole_length": {decimals.format(fit.armhole_length, places)},
+      "cap_length": {decimals.format(fit.cap_length, places)},
+      "error": {decimals.format(fit.error, places)}
     \}
 
     """
 }
 
-fn pair(point: Point) -> Text { "[{point.x}, {point.y}]" }
+fn pair(point: Point, places: Places?) -> Text {
+  "[{decimals.format(point.x, places)}, {decimals.format(point.y, places)}]"
+}
