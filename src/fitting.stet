@@ -214,7 +214,7 @@ fn check_armhole(pieces: [Spline]) {
   }
 }
 
-fn armhole_length(pieces: [Spline]) -> Length {
+pub fn armhole_length(pieces: [Spline]) -> Length {
   claim identical(result, length_of_all(pieces))
 
   arc_length.total(pieces.map(piece => arc_length.measure(piece)))

@@ -9,7 +9,8 @@ import ./decimals { Places }
 import ./fitting
 import ./pattern_file
 import ./refusal { Refusal }
-import ./sheet
+import ./rounding { Marked }
+import ./sheet { Drawing }
 import ./shoulder
 import ./svg_file
 
@@ -89,6 +90,7 @@ fn main() -> u8 {
     or fitting.fit failed _
     or shoulder.notch failed _
     or sheet.draw failed _
+    or rounding.round failed _
     or cli.read failed _
   claim after pattern_file.parse(_) returned request {
     fitting.fit called
@@ -136,14 +138,23 @@ fn main() -> u8 {
   fit = fitting.fit(request) catch refusal { return refuse(refusal) }
   shoulder_notch = shoulder.notch(request, fit) catch refusal { return refuse(refusal) }
 
-  if options.svg is some(file) and request.sheet is some(asked) {
+  // The sheet is drawn before any rounding, so that its refusals don't change with --places.
+  var marked = Marked { fit, shoulder_notch }, drawing: Drawing? = none
+  if options.svg is not none and request.sheet is some(asked) {
     drawing = sheet.draw(asked, fit, shoulder_notch) catch refusal { return refuse(refusal) }
-    io.save(file.path(), svg_file.format(drawing)) catch e {
+  }
+
+  if options.places is some(places) {
+    marked = rounding.round(request, marked, places) catch refusal { return refuse(refusal) }
+  }
+
+  if options.svg is some(file) and drawing is some(drawn) {
+    io.save(file.path(), svg_file.format(drawn)) catch e {
       return report_error(exit_output_lost, "the sheet wasn't saved: {e}")
     }
   }
 
-  io.write_stdout(pattern_file.format(fit, shoulder_notch, options.places)) catch e {
+  io.write_stdout(pattern_file.format(marked.fit, marked.shoulder_notch, options.places)) catch e {
     return report_error(exit_output_lost, "the output is incomplete: {e}")
   }
 

@@ -449,3 +449,36 @@ test "a bad or missing N exits with 2, ahead of any refusal" with scenarios {
     expect run_command("--help").stdout.contains("--places N")
   })
 }
+
+fn run_rounded(pattern: Str) -> CommandResult { run_command("--places 0", input: pattern) }
+
+test "a cap that rounding would spoil is refused, with the reason" with scenarios {
+  with_tool(() => {
+    expect run_rounded(blouse.replace("[340, 0]", "[340.25, 0]"))
+      == refused("with --places 0, rounding would move the underarm end at (340.25, 0)")
+    expect run_rounded(blouse.replace("0.1", "0.001")) == refused(
+      "with --places 0, the rounded cap would miss the armhole plus ease by 0.0197, "
+        + "which isn't safely within the tolerance"
+    )
+
+    loose = twin_peaks.replace("0.05", "5")
+    expect run_rounded(loose.replace(": 18", ": 17.75"))
+      == refused("with --places 0, the rounded cap would be 0.25 above the greatest allowed height")
+    expect run_rounded(loose.replace(": 18", ": 18.25"))
+      == refused("with --places 0, the rounded cap would be 0.25 below the least allowed height")
+  })
+}
+
+test "a sheet's refusal comes before one for rounding, and neither saves anything" with scenarios {
+  with_tool(() => {
+    pattern = blouse.replace("[340, 0]", "[340.25, 0]")
+    for input in [with_sheet(pattern, "mm", 100), with_sheet(pattern, "cm", 1)] {
+      ended = run_command("--places 0 --svg cap.svg", input: input)
+      expect ended.exit_code == 1 and ended == run_command("--svg cap.svg", input: input)
+    }
+
+    expect run_command("--places 0 --svg cap.svg", input: with_sheet(pattern, "mm", 10))
+      == run_rounded(pattern)
+    expect read_file("cap.svg") is none
+  })
+}

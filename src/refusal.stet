@@ -1,4 +1,5 @@
 // The reasons for not fitting a cap or drawing its sheet, and their words.
+import ./decimals { Places }
 import ./request { Sheet, Unit }
 import ./spline { Point }
 
@@ -17,6 +18,15 @@ pub type Refusal =
   | shoulder_outside(seam: Seam, distance: F64, front: F64, back: F64)
   | unlikely_unit(unit: Unit, meters: F64)
   | no_cutting_line(sheet: Sheet, near: Point)
+  | too_few_places(places: Places, harm: Harm)
+
+// What rounding would do to a cap that fits.
+pub type Harm =
+  | moves_end(Point)
+  | misses_length(error: F64)
+  | too_high(excess: F64)
+  | too_low(shortfall: F64)
+  | crosses(near: Point)
 
 pub type Seam = armhole | cap
 
@@ -51,6 +61,20 @@ pub fn Refusal.message(self) -> Text {
     :no_cutting_line(sheet, near) =>
       "no cutting line can keep an allowance of {sheet.allowance} {sheet.unit.symbol}: "
         + "near {place(near)} it would come too close to another part of the seam"
+    :too_few_places(places, harm) => "with --places {places}, {harm.message()}"
+  }
+}
+
+fn Harm.message(self) -> Text {
+  match self {
+    :moves_end(end) => "rounding would move the underarm end at ({end.x}, {end.y})"
+    :misses_length(error) => "the rounded cap would miss the armhole plus ease "
+      + "by {figure(error.abs())}, which isn't safely within the tolerance"
+    :too_high(excess) =>
+      "the rounded cap would be {figure(excess)} above the greatest allowed height"
+    :too_low(shortfall) =>
+      "the rounded cap would be {figure(shortfall)} below the least allowed height"
+    :crosses(near) => "the rounded cap would cross or touch itself near {place(near)}"
   }
 }
 

@@ -1,0 +1,60 @@
+import vectors { vec2 }
+import ./model
+import ./request { HeightRange, Notches }
+import ./shoulder
+
+// The draft fits as it's drawn, and no other height is allowed.
+fn as_drawn(draft: Spline) -> Request {
+  half = model.polyline([(0, 0), (model.length(draft) / 2, 0)])
+  Request {
+    armhole: [half, half],
+    cap: draft,
+    ease: 0,
+    tolerance: 5,
+    cap_height: HeightRange { min: cap.height(draft), max: cap.height(draft) },
+    notches: Notches { front: 50, back: 75 },
+  }
+}
+
+fn fit_and_round(request: Request, places: Places) -> Marked {
+  fit = fitting.fit(request)
+  round(request, Marked { fit, shoulder_notch: shoulder.notch(request, fit) }, places)
+}
+
+// It measures 300 at a height of 90, and 1.2 more for each unit above that.
+fn tent(height: F64) -> Spline { model.polyline([(0, 0), (120, height), (240, 0)]) }
+
+test "a cap that keeps the rules is just rounded" {
+  fit = fit_and_round(as_drawn(model.polyline([(0, 0), (120.3, 90), (240, 0)])), 0).fit
+  expect fit.cap == tent(90)
+  expect fit.front_notch == vec2(40.0, 30.0) and fit.back_notch == vec2(180.0, 45.0)
+}
+
+test "an underarm end is never moved" {
+  draft = model.polyline([(0, 0), (120, 90), (240.35, 0)])
+  request = as_drawn(each(draft, draft.reversed()))
+  expect fit_and_round(request, 1) fails :too_few_places(1, :moves_end(_))
+  expect fit_and_round(request, 2).fit.cap == request.cap
+}
+
+test "a rounded cap has to be within the tolerance" {
+  // Moving this corner to 30 changes the length by 0.16.
+  draft = model.polyline([(0, 0), (each(29.6, 30.4), 40), (210, 40), (240, 0)])
+  expect fit_and_round(Request { ..as_drawn(draft), tolerance: 0.15 }, 0) fails :too_few_places(
+    0,
+    :misses_length(_),
+  )
+  expect fit_and_round(Request { ..as_drawn(draft), tolerance: 0.17 }, 0).fit.cap.points[3].x == 30
+}
+
+test "a rounded cap has to have an allowed height" {
+  expect fit_and_round(as_drawn(tent(89.99999)), 4) fails :too_few_places(4, :too_high(_))
+  expect fit_and_round(as_drawn(tent(90.00001)), 4) fails :too_few_places(4, :too_low(_))
+  expect fit_and_round(as_drawn(tent(90.00001)), 5).fit.cap == tent(90.00001)
+}
+
+test "a narrow neck isn't rounded shut" {
+  draft = model.polyline([(0, 0), (119.8, 50), (100, 90), (140, 90), (120.2, 50), (240, 0)])
+  expect fit_and_round(as_drawn(draft), 0) fails :too_few_places(0, :crosses(_))
+  expect fit_and_round(as_drawn(draft), 1).fit.cap == draft
+}
