@@ -306,7 +306,7 @@ fn check_notches(notches: Notches, seam: Seam, length: Length) {
   if not (reach < length.low) { fail Refusal.notches_overlap(seam, reach, length.estimate()) }
 }
 
-fn mark(curve: Spline, distance: Distance) -> Point {
+pub fn mark(curve: Spline, distance: Distance) -> Point {
   arc_length.point_along(curve, distance)
     else panic("a notch that was checked is past the cap's end")
 }

@@ -27,6 +27,7 @@ pub type Harm =
   | too_high(excess: F64)
   | too_low(shortfall: F64)
   | crosses(near: Point)
+  | notches_meet
 
 pub type Seam = armhole | cap
 
@@ -75,6 +76,7 @@ fn Harm.message(self) -> Text {
     :too_low(shortfall) =>
       "the rounded cap would be {figure(shortfall)} below the least allowed height"
     :crosses(near) => "the rounded cap would cross or touch itself near {place(near)}"
+    :notches_meet => "rounding would leave no seam between two of the notches"
   }
 }
 

@@ -1,11 +1,12 @@
 // Rounds a fitted cap's points. That moves the curve, so it has to pass a fit's checks again.
-import ./arc_length
+import ./arc_length { Length }
 import ./cap
 import ./crossing
 import ./decimals { Places }
 import ./fitting { Fit }
 import ./refusal { Harm, Refusal }
 import ./request { Request }
+import ./shoulder
 import ./spline { Point, Spline }
 
 // A fit with all of its notches.
@@ -14,6 +15,9 @@ pub data Marked { fit: Fit, shoulder_notch: Point? }
 // As in a fit, a height is only good to this share of the cap's length.
 const noise_share = 1e-9
 
+// This is in units of the last place. Rounding a notch and its seam can part them by 1.4 of those.
+const most_drift = 2.0
+
 // The four figures are left in full, since nothing depends on how they're written.
 pub fn round(request: Request, exact: Marked, places: Places) -> Marked {
   rounded(request, exact, places) catch harm { fail Refusal.too_few_places(places, harm) }
@@ -21,16 +25,32 @@ pub fn round(request: Request, exact: Marked, places: Places) -> Marked {
 
 fn rounded(request: Request, exact: Marked, places: Places) -> Marked {
   curve = Spline { points: exact.fit.cap.points.map(point => rounded_point(point, places)) }
-  check_cap(request, curve)
+  length = arc_length.measure(curve)
+  check_cap(request, curve, length)
 
-  with_rounded_notches(Marked { ..exact, fit: Fit { ..exact.fit, cap: curve } }, places)
+  // Rounding many points can lengthen one part of the seam, which would put ease below a notch.
+  fit = Fit { ..exact.fit, cap: curve }
+  kept = with_rounded_notches(Marked { ..exact, fit }, places)
+  walked = marked_again(request, fit, length)
+  marked = if notches_agree(kept, walked, places) {
+    kept
+  } else {
+    with_rounded_notches(walked, places)
+  }
+
+  (front, back) = (marked.fit.front_notch, marked.fit.back_notch)
+  if front == back or marked.shoulder_notch == front or marked.shoulder_notch == back {
+    fail Harm.notches_meet
+  }
+
+  marked
 }
 
-fn check_cap(request: Request, curve: Spline) {
+fn check_cap(request: Request, curve: Spline, length: Length) {
   if curve.start() != request.cap.start() { fail Harm.moves_end(request.cap.start()) }
   if curve.end() != request.cap.end() { fail Harm.moves_end(request.cap.end()) }
 
-  (length, armhole) = (arc_length.measure(curve), fitting.armhole_length(request.armhole))
+  armhole = fitting.armhole_length(request.armhole)
   least_error = length.low - armhole.high - request.ease
   most_error = length.high - armhole.low - request.ease
   if not (-request.tolerance <= least_error and most_error <= request.tolerance) {
@@ -43,6 +63,28 @@ fn check_cap(request: Request, curve: Spline) {
   if not (range.min - height <= noise) { fail Harm.too_low(range.min - height) }
 
   if crossing.find(curve) is some(near) { fail Harm.crosses(near) }
+  if not (request.notches.front + request.notches.back < length.low) { fail Harm.notches_meet }
+}
+
+// Walks to each notch along the rounded cap, which has this `length`.
+fn marked_again(request: Request, fit: Fit, length: Length) -> Marked {
+  shoulder_notch = shoulder.notch(request, Fit { ..fit, cap_length: length.estimate() }) catch _ {
+    fail Harm.notches_meet
+  }
+
+  front_notch = fitting.mark(fit.cap, request.notches.front)
+  back_notch = fitting.mark(fit.cap.reversed(), request.notches.back)
+  Marked { fit: Fit { ..fit, front_notch, back_notch }, shoulder_notch }
+}
+
+fn notches_agree(one: Marked, other: Marked, places: Places) -> Bool {
+  limit = most_drift / F64(10).powi(places)
+  if one.shoulder_notch is some(first) and other.shoulder_notch is some(second) {
+    if not ((first - second).length() <= limit) { return false }
+  }
+
+  (one.fit.front_notch - other.fit.front_notch).length() <= limit
+    and (one.fit.back_notch - other.fit.back_notch).length() <= limit
 }
 
 fn with_rounded_notches(marked: Marked, places: Places) -> Marked {

@@ -1,6 +1,6 @@
 import vectors { vec2 }
 import ./model
-import ./request { HeightRange, Notches }
+import ./request { HeightRange, Notches, Shoulder }
 import ./shoulder
 
 // The draft fits as it's drawn, and no other height is allowed.
@@ -57,4 +57,38 @@ test "a narrow neck isn't rounded shut" {
   draft = model.polyline([(0, 0), (119.8, 50), (100, 90), (140, 90), (120.2, 50), (240, 0)])
   expect fit_and_round(as_drawn(draft), 0) fails :too_few_places(0, :crosses(_))
   expect fit_and_round(as_drawn(draft), 1).fit.cap == draft
+}
+
+const halfway = Shoulder { front_pieces: 1, front_share: 0.5 }
+
+test "the notches are marked again if rounding moves them along the seam" {
+  // The first 60 of the seam zigzag slightly. Once rounded, each step is 1 across and 1 up or down.
+  zigzag = List.filled_by(60, step => (F64(step + 1), if step % 2 == 0 { 0.51 } else { 0.49 }))
+  draft = model.polyline([(0.0, 0.0)] + zigzag + [(120.0, 80.0), (180.0, 0.0)])
+  request = Request { ..as_drawn(draft), tolerance: 30, shoulder: halfway }
+  marked = fit_and_round(request, 0)
+  expect marked.fit.front_notch == vec2(35.0, 1.0) and marked.fit.back_notch == vec2(135.0, 60.0)
+  expect marked.shoulder_notch == vec2(95.0, 46.0)
+
+  turned = Request { ..request, cap: draft.reversed(), shoulder: none }
+  expect fit_and_round(turned, 0).fit.back_notch == vec2(53.0, 1.0)
+
+  only_shoulder = Request { ..request, notches: Notches { front: 0, back: 0 } }
+  expect fit_and_round(only_shoulder, 0).shoulder_notch == vec2(95.0, 46.0)
+}
+
+test "two notches aren't rounded to one point" {
+  request = each(
+    Request { ..as_drawn(tent(90)), notches: Notches { front: 50, back: 249.8 } },
+    Request { ..as_drawn(tent(90)), notches: Notches { front: 149.8, back: 0 }, shoulder: halfway },
+    Request { ..as_drawn(tent(90)), notches: Notches { front: 0, back: 149.8 }, shoulder: halfway },
+  )
+  expect fit_and_round(request, 0) fails :too_few_places(0, :notches_meet)
+  expect fit_and_round(request, 1).fit.cap == tent(90)
+}
+
+test "a cap isn't rounded until it's too short for its notches" {
+  draft = model.polyline([(0, 0), (29.6, 40), (210, 40), (240, 0)])
+  request = Request { ..as_drawn(draft), notches: Notches { front: 280.1, back: 0 } }
+  expect fit_and_round(request, 0) fails :too_few_places(0, :notches_meet)
 }
