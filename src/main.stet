@@ -138,7 +138,7 @@ fn main() -> u8 {
   fit = fitting.fit(request) catch refusal { return refuse(refusal) }
   shoulder_notch = shoulder.notch(request, fit) catch refusal { return refuse(refusal) }
 
-  // The sheet is drawn before any rounding, so that its refusals don't change with --places.
+  // The sheet is first drawn before any rounding, so that its refusals don't change with --places.
   var marked = Marked { fit, shoulder_notch }, drawing: Drawing? = none
   if options.svg is not none and request.sheet is some(asked) {
     drawing = sheet.draw(asked, fit, shoulder_notch) catch refusal { return refuse(refusal) }
@@ -146,6 +146,11 @@ fn main() -> u8 {
 
   if options.places is some(places) {
     marked = rounding.round(request, marked, places) catch refusal { return refuse(refusal) }
+    if options.svg is not none and request.sheet is some(asked) {
+      drawing = sheet.draw(asked, marked.fit, marked.shoulder_notch) catch refusal {
+        return report_error(exit_refused, "refused: with --places {places}, {refusal.message()}")
+      }
+    }
   }
 
   if options.svg is some(file) and drawing is some(drawn) {

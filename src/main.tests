@@ -482,3 +482,33 @@ test "a sheet's refusal comes before one for rounding, and neither saves anythin
     expect read_file("cap.svg") is none
   })
 }
+
+test "the sheet has the rounded seam and notches that are printed" with scenarios {
+  with_tool(() => {
+    pattern = with_sheet(with_field(blouse, shoulder_field), "mm", 10)
+    ended = run_command("--places 0 --svg cap.svg", input: pattern)
+    expect ended.exit_code == 0 and ended == run_rounded(pattern)
+
+    svg = read_file("cap.svg") else panic("it wasn't saved")
+    seam = Spline { points: svg_reader.path(svg, "seam") }
+    notches = ["front", "back", "shoulder"].map(id => svg_reader.line(svg, id)[0])
+    for point in seam.points + notches {
+      drawn = (point - seam.start()).map(length => length.round_to(5))
+      expect ended.stdout.contains("[{drawn.x}, {drawn.y}]")
+    }
+
+    expect model.keeps_allowance(svg_reader.path(svg, "cut"), seam, 10)
+  })
+}
+
+test "a sheet is refused if only the rounded cap has no cutting line" with scenarios {
+  with_tool(() => {
+    // Rounding levels the seam's two ends, which turns the cutting line's ends toward the crown.
+    tilted = blouse.replace("[35, 0], [55", "[0.6, 0.4], [55").replace("[305, 0]", "[339.4, 0.4]")
+    pattern = with_sheet(tilted.replace("0.1", "1"), "mm", 20)
+    ended = run_command("--places 0 --svg cap.svg", input: pattern)
+    expect ended.exit_code == 1 and ended.stdout == "" and read_file("cap.svg") is none
+    expect ended.stderr.starts_with("fit-cap: refused: with --places 0, no cutting line can keep")
+    expect run_command("--places 2 --svg cap.svg", input: pattern).exit_code == 0
+  })
+}
