@@ -161,7 +161,7 @@ fn may_another_length_fit(request: Request, armhole: Length, refusal: Refusal) -
 }
 
 // Reshapes the draft to one height, and accepts the result only if it passes every check.
-fn fit_at(request: Request, armhole: Length, height: F64) -> Fit {
+pub fn fit_at(request: Request, armhole: Length, height: F64) -> Fit {
   proved require identical(armhole, length_of_all(request.armhole))
   claim succeeds == fits_at(request, height)
   claim if succeeds {
@@ -267,6 +267,11 @@ fn fallback_height(request: Request, armhole: Length, fallback: Fallback) -> F64
       height_for(request, reach + 3 * aim, aim)
     }
   }
+}
+
+// Returns the least and the greatest allowed heights that keep the length within the tolerance.
+pub fn heights_in_tolerance(request: Request, armhole: Length) -> (F64, F64) {
+  (fallback_height(request, armhole, :off_by(-1)), fallback_height(request, armhole, :off_by(1)))
 }
 
 // Returns the allowed height at which the cap comes nearest to the target length, or within `aim`.

@@ -3,10 +3,12 @@
 // Every curve here advances steadily in one direction, so none can cross itself. The model can then
 // tell from lengths alone whether an allowed height fits.
 import vectors { vec2 }
+import ./decimals { Places }
 import ./fitting { Fit }
 import ./model
 import ./refusal { Refusal }
 import ./request { HeightRange, Notches, Request, Shoulder }
+import ./rounding { Marked }
 import ./shoulder
 import ./spline { Point, Spline }
 
@@ -198,4 +200,49 @@ test "the shoulder is where the model walks to, or isn't between the notches" (
 
   expect room > -error
   expect notch is some(point) and (point - model.point_along(fitted.cap, on_cap)).length() <= error
+}
+
+fn on_grid(point: Point, places: Places) -> Point {
+  point.map(number => decimals.rounded(number, places))
+}
+
+// Returns how far the curve is inside the tolerance, the allowed heights and its notches' reach.
+fn room_left(request: Request, curve: Spline) -> F64 {
+  (length, height) = (model.length(curve), model.height(curve))
+  error = length - total_length(request.armhole) - request.ease
+  min(
+    min(request.tolerance - error.abs(), length - request.notches.front - request.notches.back),
+    min(height - request.cap_height.min, request.cap_height.max - height),
+  )
+}
+
+test "a rounded cap keeps the rules, and is the plain rounding if that does" (
+  pattern: Pattern,
+  places: Places,
+) {
+  // The draft is rounded too, or nearly every one would be refused for its ends.
+  drawn = Pattern { ..pattern, unit: :mm }.request()
+  draft = Spline { points: drawn.cap.points.map(point => on_grid(point, places)) }
+  request = Request { ..drawn, cap: draft }
+  exact = fitting.fit(request) catch _ { return }
+
+  (error, last_place) = (5e-5 * Unit.mm.size, F64(10).powi(-places))
+  plain = Spline { points: exact.cap.points.map(point => on_grid(point, places)) }
+  is_plain_sound = room_left(request, plain) > error
+    and (exact.front_notch - exact.back_notch).length() > 5 * last_place
+  marked = rounding.round(request, Marked { fit: exact, shoulder_notch: none }, places) catch _ {
+    expect not is_plain_sound
+    return
+  }
+
+  curve = marked.fit.cap
+  expect curve == plain or not is_plain_sound
+  expect curve.points.all(point => point == on_grid(point, places))
+  expect curve.start() == draft.start() and curve.end() == draft.end()
+  expect room_left(request, curve) >= -error
+
+  front = model.point_along(curve, request.notches.front)
+  back = model.point_along(curve, model.length(curve) - request.notches.back)
+  expect (marked.fit.front_notch - front).length() <= 2 * last_place + error
+  expect (marked.fit.back_notch - back).length() <= 2 * last_place + error
 }

@@ -18,15 +18,60 @@ const noise_share = 1e-9
 // This is in units of the last place. Rounding a notch and its seam can part them by 1.4 of those.
 const most_drift = 2.0
 
-// The four figures are left in full, since nothing depends on how they're written.
+const steps_across_tolerance = 40
+
+// Rounds `exact`, or if that would spoil it, the nearest other fit that's found to survive. The
+// four figures are left in full, since nothing depends on how they're written.
 pub fn round(request: Request, exact: Marked, places: Places) -> Marked {
-  rounded(request, exact, places) catch harm { fail Refusal.too_few_places(places, harm) }
+  armhole = fitting.armhole_length(request.armhole)
+  rounded(request, armhole, exact, places) catch harm {
+    // The ends are the same at every height.
+    if harm is :moves_end(_) { fail Refusal.too_few_places(places, harm) }
+    at_another_height(request, armhole, exact.fit.height, places)
+      else fail Refusal.too_few_places(places, harm)
+  }
 }
 
-fn rounded(request: Request, exact: Marked, places: Places) -> Marked {
-  curve = Spline { points: exact.fit.cap.points.map(point => rounded_point(point, places)) }
+fn at_another_height(request: Request, armhole: Length, first: F64, places: Places) -> Marked? {
+  for height in other_heights(request, armhole, first) {
+    fit = fitting.fit_at(request, armhole, height) catch _ { continue }
+    if is_plainly_off(request, armhole, rounded_curve(fit.cap, places)) { continue }
+
+    shoulder_notch = shoulder.notch(request, fit) catch _ { continue }
+    return rounded(request, armhole, Marked { fit, shoulder_notch }, places) catch _ { continue }
+  }
+
+  none
+}
+
+// Rounding makes a cap of many segments jagged, and so slow to measure closely. Rough bounds are
+// usually enough to rule it out.
+fn is_plainly_off(request: Request, armhole: Length, curve: Spline) -> Bool {
+  shortest = armhole.low + request.ease - request.tolerance
+  longest = armhole.high + request.ease + request.tolerance
+  [1e-2, 1e-4, 1e-6].any(share => {
+    length = arc_length.measure(curve, within: longest * share)
+    length.high < shortest or length.low > longest
+  })
+}
+
+fn other_heights(request: Request, armhole: Length, first: F64) -> List<F64> {
+  (low, high) = fitting.heights_in_tolerance(request, armhole)
+  heights = List.filled_by(steps_across_tolerance + 1, step => {
+    low + (high - low) * F64(step) / F64(steps_across_tolerance)
+  })
+
+  heights
+    .sorted_by(height => (height - first).abs())
+    .filter(
+      height => height != first and request.cap_height.min <= height <= request.cap_height.max
+    )
+}
+
+fn rounded(request: Request, armhole: Length, exact: Marked, places: Places) -> Marked {
+  curve = rounded_curve(exact.fit.cap, places)
   length = arc_length.measure(curve)
-  check_cap(request, curve, length)
+  check_cap(request, armhole, curve, length)
 
   // Rounding many points can lengthen one part of the seam, which would put ease below a notch.
   fit = Fit { ..exact.fit, cap: curve }
@@ -46,11 +91,10 @@ fn rounded(request: Request, exact: Marked, places: Places) -> Marked {
   marked
 }
 
-fn check_cap(request: Request, curve: Spline, length: Length) {
+fn check_cap(request: Request, armhole: Length, curve: Spline, length: Length) {
   if curve.start() != request.cap.start() { fail Harm.moves_end(request.cap.start()) }
   if curve.end() != request.cap.end() { fail Harm.moves_end(request.cap.end()) }
 
-  armhole = fitting.armhole_length(request.armhole)
   least_error = length.low - armhole.high - request.ease
   most_error = length.high - armhole.low - request.ease
   if not (-request.tolerance <= least_error and most_error <= request.tolerance) {
@@ -96,6 +140,10 @@ fn with_rounded_notches(marked: Marked, places: Places) -> Marked {
     },
     shoulder_notch: marked.shoulder_notch.map(notch => rounded_point(notch, places)),
   }
+}
+
+fn rounded_curve(curve: Spline, places: Places) -> Spline {
+  Spline { points: curve.points.map(point => rounded_point(point, places)) }
 }
 
 fn rounded_point(point: Point, places: Places) -> Point {

@@ -92,3 +92,20 @@ test "a cap isn't rounded until it's too short for its notches" {
   request = Request { ..as_drawn(draft), notches: Notches { front: 280.1, back: 0 } }
   expect fit_and_round(request, 0) fails :too_few_places(0, :notches_meet)
 }
+
+test "if the first cap can't be rounded, the nearest that can is used" {
+  // The first height is 89.3, and the whole ones from 90 to 92 all fit.
+  request = Request { ..as_drawn(tent(89)), cap_height: HeightRange { min: 89.3, max: 100 } }
+  fit = fit_and_round(request, 0).fit
+  expect fit.cap == tent(90) and 89.5 <= fit.height < 89.7
+  expect fit.cap_length.is_near(model.length(tent(fit.height)), 1e-6)
+
+  lowered = Request { ..request, cap_height: HeightRange { min: 0, max: 88.7 } }
+  expect fit_and_round(lowered, 0).fit.cap == tent(88)
+}
+
+test "if no other cap can be rounded either, the refusal describes the first" {
+  cap_height = HeightRange { min: 89.3, max: 100 }
+  request = Request { ..as_drawn(tent(89)), cap_height, tolerance: 1 }
+  expect fit_and_round(request, 0) fails :too_few_places(0, :too_low(_))
+}
