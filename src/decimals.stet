@@ -10,5 +10,9 @@ pub fn rounded(number: F64, places: Places) -> F64 {
 // With no places, the number is written in full. Either way, the text reads back as the very number
 // that was meant, so a curve that's written is the one that was measured.
 pub fn format(number: F64, places: Places?) -> Text {
+  tested claim if places is some(count) and result.cut('.').1 is some(digits) {
+    digits.size <= count
+  }
+
   if places is some(count) { rounded(number, count).without_exponent() } else { "{number}" }
 }

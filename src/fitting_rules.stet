@@ -3,11 +3,11 @@
 part of fitting
 
 // Every piece counts, once.
-spec fn length_of_all(pieces: [Spline]) -> Length {
+pub spec fn length_of_all(pieces: [Spline]) -> Length {
   arc_length.total(pieces.map(piece => arc_length.measure(piece)))
 }
 
-spec fn draft_at(request: Request, height: F64) -> Spline {
+pub spec fn draft_at(request: Request, height: F64) -> Spline {
   cap.stretched(request.cap, height / cap.height(request.cap))
 }
 
@@ -15,14 +15,16 @@ spec fn has_height(curve: Spline, height: F64) -> Bool {
   (cap.height(curve) - height).abs() <= arc_length.measure(curve).high * 1e-9
 }
 
-spec fn has_room(notches: Notches, seam: Length) -> Bool { notches.front + notches.back < seam.low }
+pub spec fn has_room(notches: Notches, seam: Length) -> Bool {
+  notches.front + notches.back < seam.low
+}
 
-spec fn is_surely_within(request: Request, length: Length, armhole: Length) -> Bool {
+pub spec fn is_surely_within(request: Request, length: Length, armhole: Length) -> Bool {
   length.low - armhole.high - request.ease >= -request.tolerance
     and length.high - armhole.low - request.ease <= request.tolerance
 }
 
-spec fn has_true_figures(request: Request, fitted: Fit) -> Bool {
+pub spec fn has_true_figures(request: Request, fitted: Fit) -> Bool {
   identical(fitted.cap_length, arc_length.measure(fitted.cap).estimate())
     and identical(fitted.armhole_length, length_of_all(request.armhole).estimate())
     and identical(fitted.error, fitted.cap_length - fitted.armhole_length - request.ease)
@@ -43,7 +45,7 @@ spec fn is_sound(request: Request) -> Bool {
     and every piece in request.armhole { crossing.find(piece) is none }
 }
 
-spec fn fits_at(request: Request, height: F64) -> Bool {
+pub spec fn fits_at(request: Request, height: F64) -> Bool {
   curve = draft_at(request, height)
   length = arc_length.measure(curve)
   has_height(curve, height)
@@ -52,7 +54,7 @@ spec fn fits_at(request: Request, height: F64) -> Bool {
     and crossing.find(curve) is none
 }
 
-spec fn is_allowed(request: Request, height: F64) -> Bool {
+pub spec fn is_allowed(request: Request, height: F64) -> Bool {
   request.cap_height.min <= height <= request.cap_height.max
 }
 

@@ -44,14 +44,23 @@ fn would_overwrite_pattern(options: Options) -> Bool {
 
 fn main() -> u8 {
   // Apart from --help, all that's printed is the fit of the pattern that was read, once. So a
-  // refusal comes with no curve.
+  // refusal comes with no curve. It's rounded just when that was asked for.
   claim before io.write_stdout(output) {
     any io.Reader.read_all(_, _) returned source {
       pattern_file.parse(source) returns request
         and fitting.fit(request) returns fitted
         and shoulder.notch(request, fitted) returns notch
         and any cli.read<Options> returned given {
-          output == pattern_file.format(fitted, notch, given.places).bytes
+          if given.places is some(places) {
+            rounding.round(
+              request,
+              Marked { fit: fitted, shoulder_notch: notch },
+              places,
+            ) returns shown
+              and output == pattern_file.format(shown.fit, shown.shoulder_notch, places).bytes
+          } else {
+            output == pattern_file.format(fitted, notch).bytes
+          }
         }
     }
   }
@@ -67,8 +76,19 @@ fn main() -> u8 {
         and request.sheet is some(asked)
         and fitting.fit(request) returns fitted
         and shoulder.notch(request, fitted) returns notch
-        and sheet.draw(asked, fitted, notch) returns drawing
-        and saved == svg_file.format(drawing).bytes
+        and any cli.read<Options> returned given {
+          if given.places is some(places) {
+            rounding.round(
+              request,
+              Marked { fit: fitted, shoulder_notch: notch },
+              places,
+            ) returns shown
+              and sheet.draw(asked, shown.fit, shown.shoulder_notch) returns drawn
+              and saved == svg_file.format(drawn).bytes
+          } else {
+            sheet.draw(asked, fitted, notch) returns drawn and saved == svg_file.format(drawn).bytes
+          }
+        }
     }
   }
 
@@ -77,6 +97,14 @@ fn main() -> u8 {
   claim if result == 1 or result == 2 { io.save never called }
   claim before sheet.draw(_, _, _) {
     any cli.read<Options> returned given { given.svg is not none }
+  }
+
+  // Nothing is refused for its rounding without --places, or ahead of any other refusal.
+  claim before rounding.round(pattern, _, _) {
+    fitting.fit(pattern) returns fitted
+      and shoulder.notch(pattern, fitted) returns _
+      and any cli.read<Options> returned given { given.places is not none }
+      and (sheet.draw returned _ or any cli.read<Options> returned given { given.svg is none })
   }
 
   // If there's to be a drawing, nothing is printed until it's saved.
@@ -99,14 +127,23 @@ fn main() -> u8 {
   }
 
   claim after fitting.fit(_) returned _ { shoulder.notch called }
-  claim after shoulder.notch(_, _) returned _ { io.write_stdout called or sheet.draw called }
-  claim after sheet.draw(_, _, _) returned _ { io.save called }
+  claim not (shoulder.notch returned _)
+    or io.write_stdout called
+    or sheet.draw called
+    or rounding.round failed _
+
+  claim after sheet.draw(_, _, _) returned _ {
+    io.save called or rounding.round failed _ or sheet.draw failed _
+  }
+
   claim after io.save(_, _, _) returned _ { io.write_stdout called }
   claim if io.write_stdout called {
     result == if io.write_stdout returned _ { 0 } else { 3 }
   }
 
-  claim if fitting.fit failed _ or shoulder.notch failed _ or sheet.draw failed _ { result == 1 }
+  // Rounding may try a cap whose shoulder is refused, and then go on to another.
+  claim not (shoulder.notch failed _) or result == 1 or rounding.round returned _
+  claim if fitting.fit failed _ or sheet.draw failed _ or rounding.round failed _ { result == 1 }
   claim if pattern_file.parse failed _ { result == 2 }
   claim if io.save failed _ { result == 3 }
 

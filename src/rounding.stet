@@ -23,6 +23,22 @@ const steps_across_tolerance = 40
 // Rounds `exact`, or if that would spoil it, the nearest other fit that's found to survive. The
 // four figures are left in full, since nothing depends on how they're written.
 pub fn round(request: Request, exact: Marked, places: Places) -> Marked {
+  // Rounding never costs a cap its fit, and never puts two notches on one point.
+  claim if succeeds {
+    keeps_rules(request, result.fit.cap) and has_notches_apart(result)
+  }
+
+  // What's rounded is the fit that was given, or the draft at another allowed height that fits.
+  claim if succeeds {
+    is_rounding_of(result.fit, exact.fit, places) or is_rounded_draft(request, result.fit, places)
+  }
+
+  // But for its notches, a cap is only refused if rounding it does break a rule.
+  claim if fails refusal {
+    refusal is :too_few_places(_, harm)
+      and (harm is :notches_meet or not keeps_rules(request, rounded_curve(exact.fit.cap, places)))
+  }
+
   armhole = fitting.armhole_length(request.armhole)
   rounded(request, armhole, exact, places) catch harm {
     // The ends are the same at every height.
@@ -33,6 +49,13 @@ pub fn round(request: Request, exact: Marked, places: Places) -> Marked {
 }
 
 fn at_another_height(request: Request, armhole: Length, first: F64, places: Places) -> Marked? {
+  proved require identical(armhole, fitting.length_of_all(request.armhole))
+  claim if result is some(marked) {
+    keeps_rules(request, marked.fit.cap)
+      and has_notches_apart(marked)
+      and is_rounded_draft(request, marked.fit, places)
+  }
+
   for height in other_heights(request, armhole, first) {
     fit = fitting.fit_at(request, armhole, height) catch _ { continue }
     if is_plainly_off(request, armhole, rounded_curve(fit.cap, places)) { continue }
@@ -69,6 +92,17 @@ fn other_heights(request: Request, armhole: Length, first: F64) -> List<F64> {
 }
 
 fn rounded(request: Request, armhole: Length, exact: Marked, places: Places) -> Marked {
+  proved require identical(armhole, fitting.length_of_all(request.armhole))
+  claim if succeeds {
+    keeps_rules(request, result.fit.cap)
+      and has_notches_apart(result)
+      and is_rounding_of(result.fit, exact.fit, places)
+  }
+
+  claim if fails harm {
+    harm is :notches_meet or not keeps_rules(request, rounded_curve(exact.fit.cap, places))
+  }
+
   curve = rounded_curve(exact.fit.cap, places)
   length = arc_length.measure(curve)
   check_cap(request, armhole, curve, length)
@@ -92,6 +126,10 @@ fn rounded(request: Request, armhole: Length, exact: Marked, places: Places) -> 
 }
 
 fn check_cap(request: Request, armhole: Length, curve: Spline, length: Length) {
+  proved require identical(armhole, fitting.length_of_all(request.armhole))
+  proved require identical(length, arc_length.measure(curve))
+  claim succeeds == keeps_rules(request, curve)
+
   if curve.start() != request.cap.start() { fail Harm.moves_end(request.cap.start()) }
   if curve.end() != request.cap.end() { fail Harm.moves_end(request.cap.end()) }
 
@@ -148,4 +186,37 @@ fn rounded_curve(curve: Spline, places: Places) -> Spline {
 
 fn rounded_point(point: Point, places: Places) -> Point {
   point.map(number => decimals.rounded(number, places))
+}
+
+spec fn keeps_rules(request: Request, curve: Spline) -> Bool {
+  length = arc_length.measure(curve)
+  curve.start() == request.cap.start()
+    and curve.end() == request.cap.end()
+    and fitting.is_surely_within(request, length, fitting.length_of_all(request.armhole))
+    and cap.height(curve) - request.cap_height.max <= length.high * 1e-9
+    and request.cap_height.min - cap.height(curve) <= length.high * 1e-9
+    and crossing.find(curve) is none
+    and fitting.has_room(request.notches, length)
+}
+
+spec fn has_notches_apart(marked: Marked) -> Bool {
+  (front, back) = (marked.fit.front_notch, marked.fit.back_notch)
+  front != back and not (marked.shoulder_notch is some(notch) and (notch == front or notch == back))
+}
+
+spec fn is_rounding_of(fit: Fit, exact: Fit, places: Places) -> Bool {
+  identical(fit, Fit {
+    ..exact,
+    cap: rounded_curve(exact.cap, places),
+    front_notch: fit.front_notch,
+    back_notch: fit.back_notch,
+  })
+}
+
+spec fn is_rounded_draft(request: Request, fit: Fit, places: Places) -> Bool {
+  curve = fitting.draft_at(request, fit.height)
+  fitting.is_allowed(request, fit.height)
+    and fitting.fits_at(request, fit.height)
+    and fitting.has_true_figures(request, Fit { ..fit, cap: curve })
+    and identical(fit.cap, rounded_curve(curve, places))
 }
