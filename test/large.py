@@ -5,6 +5,7 @@ import math
 import os
 import re
 import subprocess
+from decimal import ROUND_HALF_UP, Decimal
 from xml.etree import ElementTree
 
 
@@ -104,3 +105,20 @@ center = (seam[0] + seam[-1]) / 2
 assert len(seam) == 300_001 and abs(cut[-1] - cut[0] - 2 * 1370) <= 0.01
 for start, end in zip(cut, cut[1:]):
     assert all(abs(abs(point - center) - 1370) <= 0.01 for point in (start, (start + end) / 2))
+
+
+def rounded(value, places):
+    if isinstance(value, list):
+        return [rounded(item, places) for item in value]
+    return f"{Decimal(value).quantize(Decimal(10) ** -places, ROUND_HALF_UP).normalize() + 0:f}"
+
+
+# Six places hold this cap's shape. Four make its tiny segments jagged, which lengthens it.
+fine_bell = traced(bell, 100_000)
+in_full = json.loads(run(fine_bell, 450).stdout)
+as_text = json.loads(run(fine_bell, 450, "--places", "6").stdout, parse_float=str, parse_int=str)
+assert as_text == {field: rounded(value, 6) for field, value in in_full.items()}
+
+refused = run(fine_bell, 450, "--places", "4")
+assert (refused.returncode, refused.stdout) == (1, ""), refused.returncode
+assert "the rounded cap would miss the armhole plus ease" in refused.stderr, refused.stderr
