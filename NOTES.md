@@ -90,3 +90,4 @@ Decimal places:
   all of them are marked again on that cap. Two notches may not round to the same point.
 - The sheet shows the rounded cap and notches, so a mark may start a little off the seam.
 - Every other refusal, even a sheet's, comes before one for rounding, and its figures ignore N.
+- Trying all 41 heights takes about ten seconds for a cap of 100,000 segments.
