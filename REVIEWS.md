@@ -86,3 +86,62 @@ README.md or NOTES.md allows each of these, but they could hurt a user.
   wide can't have `--places 2`, even if the tolerance is 0.03 and the end would move by 0.005.
 - **A refusal can be slower than the ten seconds that NOTES.md gives.** The blouse's cap as 100,000
   straight segments takes 42 s to be refused at `--places 3`.
+
+## 2027-01-07, a second review, at cc2fb89
+The code is the same as above, so I looked where that review didn't:
+- 3,000 sleeves from full size down to a doll's, against the build from before `--places`. Without
+  the option, every result, refusal and sheet was the same, byte for byte. I also checked where the
+  labels and the grain line fall, and with `--places`, the lengths and the notches.
+- 4,000 sheets with exact ties, such as a slot that's just twice the allowance wide, or a hollow
+  whose radius is the allowance. All were drawn, and no point that I sampled strayed.
+- 6,000 caps on a coarse grid, at sizes from 1e-90 to 1e90, some flattened to a height of 0. Nothing
+  panicked or hung, and no number had too many places.
+- Traced caps and armholes, of 500 to 10,000 slightly uneven segments.
+- Repeated and misplaced options, odd file names, a named pipe, a closed output, repeated fields, a
+  byte-order mark and deep nesting.
+
+I found no wrong fit or cutting line. Two more bugs turned up, numbered on from those above.
+
+### 5. `--places` takes over five minutes to refuse a cap that's fitted in seconds
+This makes the blouse's cap as a tracing would give it: 10,000 short curves, with coordinates to
+0.01 mm, in a file of 500 KB.
+
+    python3 - > traced.json <<'END'
+    import json
+    p = json.load(open("examples/blouse.json")); c = p["cap"]; n = 7500
+    at = lambda s, t: [round((1-t)**3*a + 3*(1-t)**2*t*b + 3*(1-t)*t*t*d + t**3*e, 2)
+                       for a, b, d, e in zip(*s)]
+    p["cap"] = [c[0]] + [at(c[i:i+4], k / n) for i in (0, 3, 6, 9) for k in range(1, n + 1)]
+    print(json.dumps({**p, "tolerance": 0.5}))
+    END
+    tmp/main --places 2 traced.json
+
+**Right:** an answer in seconds. Without the option it's fitted in 6 s, and with `--places 3` in
+13 s. NOTES.md says that trying all 41 heights takes about ten seconds for ten times as many segments.
+
+**Seen:** it's silent for over 5 minutes, and then exits with 1: "the rounded cap would miss the
+armhole plus ease by 1.493". `--places 1` takes as long, though it misses by 108. Another traced
+cap, of 4,000 segments, took 52 s to be refused and 2 s without the option. This is the last gap in
+the review above, but far slower, and on a far smaller cap.
+
+### 6. The result is lost, with exit code 0, if it's sent to the sheet's file
+    sed 's/"ease"/"sheet": {"unit": "mm", "allowance": 10}, &/' examples/blouse.json > p.json
+    tmp/main --svg out p.json > out
+
+**Right:** an exit code other than 0, and the reason. README.md gives 3 if the output was lost. It
+takes a slip by the user, and running it again mends it, so this one is minor.
+
+**Seen:** it exits with 0 and says nothing. `out` holds only the SVG, and the result is nowhere.
+
+### For the owner to decide
+- **A notch in a dart is marked at the dart's mouth, wherever in the dart it is.** NOTES.md allows
+  this. Take a cap of straight lines through (0, 0), (120, 120), (162, 130), (170, 70), (178, 130),
+  (220, 120) and (340, 0), with an allowance of 10 mm. Shoulders at 250 and 272 along the seam get
+  marks of 43 and 65 mm that end at the same point of the cutting line, so they're cut alike.
+- **Labels don't shrink, so on a doll's sleeve they leave their notches.** On the blouse at an eighth
+  of its size, with a shoulder, `back` is written below the underarm line, 13 mm from its notch, on a
+  cap that's 17.5 mm high. With notches at 150 and 160 before scaling, `shoulder` is nearest to the
+  front notch. At full size, only a notch at about 0 had a label that hung off the piece.
+- **Another program's rounding noise rules out `--places` altogether.** The blouse with its last
+  point at `[340, 1e-14]` fits, but even `--places 6` "would move the underarm end". This follows
+  from the gap above about underarm ends, but here asking for more places can't help.
