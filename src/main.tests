@@ -248,6 +248,18 @@ test "the sheet is never saved over the pattern" with scenarios {
   })
 }
 
+const holds_a_pattern = "fit-cap: --svg names a file that holds a pattern\n"
+
+test "the sheet isn't saved over a pattern that came from standard input" with scenarios {
+  with_tool(() => {
+    pattern = with_sheet(blouse, "mm", 10)
+    write_file("pattern.json", pattern)
+    expect run_command("--svg pattern.json", input: pattern)
+      == CommandResult { exit_code: 2, stderr: holds_a_pattern }
+    expect read_file("pattern.json") == pattern
+  })
+}
+
 test "a crash or a failing disk leaves the old sheet or the new one" with scenarios {
   with_tool(() => {
     write_file("cap.svg", "old")
