@@ -92,6 +92,17 @@ fn main() -> u8 {
     }
   }
 
+  // The sheet never replaces a pattern: what's there isn't an ordinary file, or was read and isn't
+  // one.
+  claim before io.save(path, _, _) {
+    last io.stat(looked_up) returned found
+      and looked_up == path
+      and (found?.kind != :file
+        or (last io.read(opened, _) returned contents
+          and opened == path
+          and pattern_file.parse(contents) fails _))
+  }
+
   claim io.save.calls.size <= 1
   claim never uses files except [files.read, io.save]
   claim if result == 1 or result == 2 { io.save never called }
