@@ -22,7 +22,8 @@
    mirrored.
 9. My shoulder notch is between the other two, and shares the ease as I asked.
 10. No number in a result that I get with `--places N` has more than N decimal places.
-11. Without `--places`, I get just what I got before there was such an option.
+11. Without `--places`, I get just what I got before there was such an option, apart from rule 12.
+12. `--svg` never replaces a pattern.
 
 ## Other rules that a user may notice
 The owner has settled these:
@@ -38,7 +39,6 @@ The owner has settled these:
 - A cap that's over a million times its own length from the origin is refused if its coordinates
   can't hold the chosen height to a billionth of its length.
 - If a seam curls around one of its ends, the crown's side is the one that faces up at the crown.
-- `--svg` may not name the pattern's own file, and exits with 2 if it does.
 - An allowance of under 0.05 mm is drawn as 0.05 mm, which keeps the line clear of the seam.
 - The cutting line uses up to 0.095 mm to reach an end that's a little too near to another part of
   the seam.
@@ -76,6 +76,8 @@ The shoulder and the sheet:
   they stay on the piece when it's cut out.
 - A sheet for a smooth cap of 100,000 segments takes under a second. One with as many sharp corners
   takes up to half a minute at 10 mm, and longer with a far wider allowance.
+- FILE is looked at for a pattern before the input is read, and again just before it's replaced. If
+  it can't be read, it may hold one, so the sheet isn't saved and the exit code is 3.
 - FILE is replaced whole or not at all. It stays written if the result then can't be printed.
 
 Decimal places:

@@ -42,6 +42,28 @@ fn would_overwrite_pattern(options: Options) -> Bool {
   io.is_same_file(pattern, svg) catch _ { false }
 }
 
+// Only an ordinary file is read, since a pipe or a device may never end.
+fn holds_pattern(path: Path) -> Bool {
+  claim if succeeds and result {
+    any io.read(opened, _) returned contents {
+      opened == path and pattern_file.parse(contents) succeeds
+    }
+  }
+
+  io.stat(path)?.kind == :file and pattern_file.is_valid(io.read(path))
+}
+
+fn spare_pattern(options: Options) -> u8 {
+  report_error(
+    exit_bad_input,
+    if would_overwrite_pattern(options) {
+      "--svg names the pattern's own file"
+    } else {
+      "--svg names a file that holds a pattern"
+    },
+  )
+}
+
 fn main() -> u8 {
   // Apart from --help, all that's printed is the fit of the pattern that was read, once. So a
   // refusal comes with no curve. It's rounded just when that was asked for.
@@ -144,7 +166,11 @@ fn main() -> u8 {
     or rounding.round failed _
 
   claim after sheet.draw(_, _, _) returned _ {
-    io.save called or rounding.round failed _ or sheet.draw failed _
+    io.save called
+      or rounding.round failed _
+      or sheet.draw failed _
+      or (result == 2 and holds_pattern returned true)
+      or (result == 3 and holds_pattern failed _)
   }
 
   claim after io.save(_, _, _) returned _ { io.write_stdout called }
@@ -159,9 +185,10 @@ fn main() -> u8 {
   claim if io.save failed _ { result == 3 }
 
   // It only stops before the fit if the arguments or the pattern can't be read, or don't suit each
-  // other.
+  // other, or if the sheet's file holds a pattern.
   claim fitting.fit called
     or cli.read failed _
+    or (result == 2 and holds_pattern returned true)
     or io.reader_or_stdin failed _
     or io.Reader.read_all failed _
     or pattern_file.parse failed _
@@ -171,6 +198,12 @@ fn main() -> u8 {
       and any pattern_file.parse returned request { request.sheet is none })
 
   options = cli.read<Options>("fit-cap") catch e { return cli.report(e) }
+
+  // If the sheet's file can't be read, that's reported when it's time to save.
+  if options.svg is some(file) and (holds_pattern(file.path()) catch _ { false }) {
+    return spare_pattern(options)
+  }
+
   request = pattern_file.parse(io.reader_or_stdin(options.file?.path()).read_all()) catch e {
     return report_error(exit_bad_input, "{e}")
   }
@@ -179,9 +212,7 @@ fn main() -> u8 {
     return report_error(exit_bad_input, `--svg needs a "sheet" field in the pattern`)
   }
 
-  if would_overwrite_pattern(options) {
-    return report_error(exit_bad_input, "--svg names the pattern's own file")
-  }
+  if would_overwrite_pattern(options) { return spare_pattern(options) }
 
   fit = fitting.fit(request) catch refusal { return refuse(refusal) }
   shoulder_notch = shoulder.notch(request, fit) catch refusal { return refuse(refusal) }
@@ -202,7 +233,11 @@ fn main() -> u8 {
   }
 
   if options.svg is some(file) and drawing is some(drawn) {
-    io.save(file.path(), svg_file.format(drawn)) catch e {
+    {
+      // A pattern may have been put there while the input was read and fitted.
+      if holds_pattern(file.path()) { return spare_pattern(options) }
+      io.save(file.path(), svg_file.format(drawn))
+    } catch e {
       return report_error(exit_output_lost, "the sheet wasn't saved: {e}")
     }
   }

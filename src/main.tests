@@ -1,4 +1,5 @@
 // These tests run the real main on a simulated machine.
+import file_details
 import vectors { vec2 }
 import server/scenarios { CommandResult, read_file, run_command, start_command, write_file }
 import ./model
@@ -257,6 +258,57 @@ test "the sheet isn't saved over a pattern that came from standard input" with s
     expect run_command("--svg pattern.json", input: pattern)
       == CommandResult { exit_code: 2, stderr: holds_a_pattern }
     expect read_file("pattern.json") == pattern
+  })
+}
+
+test "any pattern in the sheet's file is spared, ahead of a refusal or bad input" with scenarios {
+  with_tool(() => {
+    pattern = with_sheet(blouse, "mm", 10)
+    write_file("other.json", twin_peaks)
+    for input in [pattern, pattern.replace(`"ease": 25`, `"ease": 90`), blouse, ""] {
+      expect run_command("--svg other.json", input: input)
+        == CommandResult { exit_code: 2, stderr: holds_a_pattern }
+    }
+
+    expect read_file("other.json") == twin_peaks
+  })
+}
+
+test "a pattern that's put in the sheet's file during the run is spared" with scenarios {
+  with_tool(() => {
+    process = start_command("--svg cap.svg")
+    expect process.wait_for_exit(1s) is none
+    write_file("cap.svg", blouse)
+    process.type_text(with_sheet(blouse, "mm", 10))
+    process.close_input()
+    expect process.wait_for_exit(1m) == 2 and process.stdout() == ""
+    expect read_file("cap.svg") == blouse
+  })
+}
+
+test "a file that can't be read may hold a pattern, so it isn't replaced" with scenarios {
+  with_tool(() => {
+    pattern = with_sheet(blouse, "mm", 10)
+    scenarios.main_host().edit_disk(disk => {
+      with Fs, Disk, FileInfo, FileControl = edit disk { file_details.chmod("blouse.json", 0o200) }
+    })
+
+    ended = run_command("--svg blouse.json", input: pattern)
+    expect ended.exit_code == 3 and ended.stdout == "" and read_file("blouse.json") == blouse
+    expect run_command("--svg blouse.json", input: pattern.replace("160", "120")).exit_code == 1
+  })
+}
+
+test "a file that holds anything but a pattern is replaced" with scenarios {
+  with_tool(() => {
+    pattern = with_sheet(twin_peaks, "mm", 1.5)
+    expect run_command("--svg cap.svg", input: pattern).exit_code == 0
+    svg = read_file("cap.svg") else panic("it wasn't saved")
+    for old in ["", svg.replace("front", "old"), fitted_blouse, blouse.replace("110", "170")] {
+      write_file("cap.svg", old)
+      expect run_command("--svg cap.svg", input: pattern).exit_code == 0
+      expect read_file("cap.svg") == svg
+    }
   })
 }
 

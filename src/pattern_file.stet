@@ -27,8 +27,17 @@ data PatternFile {
 
 PatternFile is Json { null_is_none = false }
 
-pub fn parse(source: [u8]) -> Request {
-  to_request(json.decode_strict<PatternFile>(source, accepts_non_finite: false))
+pub fn parse(source: [u8]) -> Request { to_request(decode(source)) }
+
+pub fn is_valid(source: [u8]) -> Bool {
+  claim result == (parse(source) succeeds)
+
+  _ = decode(source) catch _ { return false }
+  true
+}
+
+fn decode(source: [u8]) -> PatternFile {
+  json.decode_strict<PatternFile>(source, accepts_non_finite: false)
 }
 
 spec fn has_points(curve: Spline, points: [[Number; 2]]) -> Bool {

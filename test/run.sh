@@ -41,8 +41,18 @@ expect_exit 0 "$PROGRAM" --svg cap.svg sheet.json
 expect_text out '[120, 90]'
 expect_text cap.svg 'id="cut"'
 
+cp sheet.json kept.json
+ln -s sheet.json link.svg
+for name in sheet.json link.svg; do
+  expect_exit 2 "$PROGRAM" --svg "$name" < sheet.json
+  expect_text err pattern
+  cmp sheet.json kept.json
+done
+
+# Reading the pipe, to look for a pattern, would hang.
 mkdir folder
-for unwritable in missing/cap.svg folder tent.json/cap.svg; do
+mkfifo pipe
+for unwritable in missing/cap.svg folder tent.json/cap.svg pipe; do
   expect_exit 3 "$PROGRAM" --svg "$unwritable" sheet.json
   test ! -s out
 done
