@@ -576,3 +576,41 @@ test "a sheet is refused if only the rounded cap has no cutting line" with scena
     expect run_command("--places 2 --svg cap.svg", input: pattern).exit_code == 0
   })
 }
+
+// Returns what's printed for a fit, with no whitespace.
+fn compact(ended: CommandResult) -> Text {
+  expect ended.exit_code == 0 and ended.stderr == ""
+  ended.stdout.words().list().join("")
+}
+
+test "the length and the error are those of the printed cap" with scenarios {
+  with_tool(() => {
+    expect compact(run_rounded(with_ease(27).replace("0.1", "1")))
+      == `{"cap":[[0,0],[35,0],[55,24],[72,61],[92,106],[115,141],[165,141],[215,141],[240,108],`
+        + `[264,66],[284,31],[305,0],[340,0]],"front_notch":[63,43],"back_notch":[269,57],`
+        + `"cap_height":141,"armhole_length":443,"cap_length":469,"error":-1}`
+  })
+}
+
+const leaning_crown = """
+  \{
+    "armhole": [
+      [[0, 0], [35, 0], [58, 25], [58, 70], [58, 110], [50, 150], [38, 185]],
+      [[0, 0], [28, 2], [48, 35], [48, 85], [48, 125], [44, 165], [36, 200]]
+    ],
+    "cap": [[0, 0], [70, 0], [70, 120], [170, 121], [270, 122], [270, 0], [340, 0]],
+    "ease": 24,
+    "tolerance": 0.85,
+    "cap_height": \{"min": 110, "max": 141.6\},
+    "notches": \{"front": 80, "back": 95\}
+  \}
+  """
+
+test "the height is that of the printed cap" with scenarios {
+  with_tool(() => {
+    expect compact(run_rounded(leaning_crown))
+      == `{"cap":[[0,0],[70,0],[70,140],[170,141],[270,143],[270,0],[340,0]],`
+        + `"front_notch":[60,47],"back_notch":[273,60],`
+        + `"cap_height":141,"armhole_length":443,"cap_length":466,"error":-1}`
+  })
+}
