@@ -122,18 +122,24 @@ test "a pattern is fitted by the rules, or no allowed height fits it" (pattern: 
   expect_rules(request, fitted, error)
 }
 
+fn expect_figures(request: Request, fitted: Fit, error: F64) {
+  (armhole, length) = (total_length(request.armhole), model.length(fitted.cap))
+  expect (fitted.height - model.height(fitted.cap)).abs() <= error
+  expect (fitted.armhole_length - armhole).abs() <= error
+  expect (fitted.cap_length - length).abs() <= error
+  expect (fitted.error - (length - armhole - request.ease)).abs() <= error
+}
+
 fn expect_rules(request: Request, fitted: Fit, error: F64) {
+  expect_figures(request, fitted, error)
+
   armhole = total_length(request.armhole)
   length = model.length(fitted.cap)
   expect (length - armhole - request.ease).abs() <= request.tolerance + error
   expect fitted.error.abs() <= request.tolerance
-  expect (fitted.error - (length - armhole - request.ease)).abs() <= error
-  expect (fitted.armhole_length - armhole).abs() <= error
-  expect (fitted.cap_length - length).abs() <= error
 
   expect fitted.cap.start() == request.cap.start() and fitted.cap.end() == request.cap.end()
   expect request.cap_height.min <= fitted.height <= request.cap_height.max
-  expect (model.height(fitted.cap) - fitted.height).abs() <= error
 
   // Laid on the x axis at one height, the draft and the fitted cap are the same curve.
   drawn = model.at_height(request.cap, fitted.height).points
@@ -240,6 +246,7 @@ test "a rounded cap keeps the rules, and is the plain rounding if that does" (
   expect curve.points.all(point => point == on_grid(point, places))
   expect curve.start() == draft.start() and curve.end() == draft.end()
   expect room_left(request, curve) >= -error
+  expect_figures(request, marked.fit, error)
 
   front = model.point_along(curve, request.notches.front)
   back = model.point_along(curve, model.length(curve) - request.notches.back)

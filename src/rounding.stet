@@ -28,6 +28,9 @@ pub fn round(request: Request, exact: Marked, places: Places) -> Marked {
     keeps_rules(request, result.fit.cap) and has_notches_apart(result)
   }
 
+  // The figures are measured from the cap that they come with.
+  claim if succeeds { has_own_figures(request, result.fit) }
+
   // What's rounded is the fit that was given, or the draft at another allowed height that fits.
   claim if succeeds {
     is_rounding_of(result.fit, exact.fit, places) or is_rounded_draft(request, result.fit, places)
@@ -197,6 +200,10 @@ spec fn keeps_rules(request: Request, curve: Spline) -> Bool {
     and request.cap_height.min - cap.height(curve) <= length.high * 1e-9
     and crossing.find(curve) is none
     and fitting.has_room(request.notches, length)
+}
+
+spec fn has_own_figures(request: Request, fit: Fit) -> Bool {
+  identical(fit.height, cap.height(fit.cap)) and fitting.has_true_figures(request, fit)
 }
 
 spec fn has_notches_apart(marked: Marked) -> Bool {
