@@ -83,8 +83,8 @@ The shoulder and the sheet:
 Decimal places:
 - `--places N` takes 0 to 6, and rounds each number of the result on its own, with a tie going away
   from zero. No number has trailing zeros or an exponent, and zero has no minus sign.
-- The four figures are the fit's, rounded, and aren't measured again from the rounded points. It's
-  the curve that's held to the tolerance and the allowed heights, and not those rounded figures.
+- The four figures are measured from the cap as it's printed, and then rounded. It's the curve
+  that's held to the tolerance and the allowed heights, and not those rounded figures.
 - An underarm end that's drawn with more than N places is refused, since rounding would move it.
 - If the rounded cap breaks another rule, 41 evenly spaced heights across the tolerance are tried,
   nearest first. One between them may be missed. A refusal describes the first cap.

@@ -21,7 +21,7 @@ const most_drift = 2.0
 const steps_across_tolerance = 40
 
 // Rounds `exact`, or if that would spoil it, the nearest other fit that's found to survive. The
-// four figures are left in full, since nothing depends on how they're written.
+// four figures are measured from the rounded cap, and are only rounded as they're written.
 pub fn round(request: Request, exact: Marked, places: Places) -> Marked {
   // Rounding never costs a cap its fit, and never puts two notches on one point.
   claim if succeeds {
@@ -33,7 +33,8 @@ pub fn round(request: Request, exact: Marked, places: Places) -> Marked {
 
   // What's rounded is the fit that was given, or the draft at another allowed height that fits.
   claim if succeeds {
-    is_rounding_of(result.fit, exact.fit, places) or is_rounded_draft(request, result.fit, places)
+    identical(result.fit.cap, rounded_curve(exact.fit.cap, places))
+      or is_rounded_draft(request, result.fit.cap, places)
   }
 
   // But for its notches, a cap is only refused if rounding it does break a rule.
@@ -56,7 +57,8 @@ fn at_another_height(request: Request, armhole: Length, first: F64, places: Plac
   claim if result is some(marked) {
     keeps_rules(request, marked.fit.cap)
       and has_notches_apart(marked)
-      and is_rounded_draft(request, marked.fit, places)
+      and has_own_figures(request, marked.fit)
+      and is_rounded_draft(request, marked.fit.cap, places)
   }
 
   for height in other_heights(request, armhole, first) {
@@ -99,7 +101,8 @@ fn rounded(request: Request, armhole: Length, exact: Marked, places: Places) -> 
   claim if succeeds {
     keeps_rules(request, result.fit.cap)
       and has_notches_apart(result)
-      and is_rounding_of(result.fit, exact.fit, places)
+      and has_own_figures(request, result.fit)
+      and identical(result.fit.cap, rounded_curve(exact.fit.cap, places))
   }
 
   claim if fails harm {
@@ -110,10 +113,18 @@ fn rounded(request: Request, armhole: Length, exact: Marked, places: Places) -> 
   length = arc_length.measure(curve)
   check_cap(request, armhole, curve, length)
 
+  fit = Fit {
+    ..exact.fit,
+    cap: curve,
+    height: cap.height(curve),
+    armhole_length: armhole.estimate(),
+    cap_length: length.estimate(),
+    error: length.estimate() - armhole.estimate() - request.ease,
+  }
+
   // Rounding many points can lengthen one part of the seam, which would put ease below a notch.
-  fit = Fit { ..exact.fit, cap: curve }
   kept = with_rounded_notches(Marked { ..exact, fit }, places)
-  walked = marked_again(request, fit, length)
+  walked = marked_again(request, fit)
   marked = if notches_agree(kept, walked, places) {
     kept
   } else {
@@ -151,12 +162,9 @@ fn check_cap(request: Request, armhole: Length, curve: Spline, length: Length) {
   if not (request.notches.front + request.notches.back < length.low) { fail Harm.notches_meet }
 }
 
-// Walks to each notch along the rounded cap, which has this `length`.
-fn marked_again(request: Request, fit: Fit, length: Length) -> Marked {
-  shoulder_notch = shoulder.notch(request, Fit { ..fit, cap_length: length.estimate() }) catch _ {
-    fail Harm.notches_meet
-  }
-
+// Walks to each notch along the rounded cap.
+fn marked_again(request: Request, fit: Fit) -> Marked {
+  shoulder_notch = shoulder.notch(request, fit) catch _ { fail Harm.notches_meet }
   front_notch = fitting.mark(fit.cap, request.notches.front)
   back_notch = fitting.mark(fit.cap.reversed(), request.notches.back)
   Marked { fit: Fit { ..fit, front_notch, back_notch }, shoulder_notch }
@@ -211,19 +219,10 @@ spec fn has_notches_apart(marked: Marked) -> Bool {
   front != back and not (marked.shoulder_notch is some(notch) and (notch == front or notch == back))
 }
 
-spec fn is_rounding_of(fit: Fit, exact: Fit, places: Places) -> Bool {
-  identical(fit, Fit {
-    ..exact,
-    cap: rounded_curve(exact.cap, places),
-    front_notch: fit.front_notch,
-    back_notch: fit.back_notch,
-  })
-}
-
-spec fn is_rounded_draft(request: Request, fit: Fit, places: Places) -> Bool {
-  curve = fitting.draft_at(request, fit.height)
-  fitting.is_allowed(request, fit.height)
-    and fitting.fits_at(request, fit.height)
-    and fitting.has_true_figures(request, Fit { ..fit, cap: curve })
-    and identical(fit.cap, rounded_curve(curve, places))
+spec fn is_rounded_draft(request: Request, curve: Spline, places: Places) -> Bool {
+  any height: F64 {
+    fitting.is_allowed(request, height)
+      and fitting.fits_at(request, height)
+      and identical(curve, rounded_curve(fitting.draft_at(request, height), places))
+  }
 }

@@ -97,8 +97,7 @@ test "if the first cap can't be rounded, the nearest that can is used" {
   // The first height is 89.3, and the whole ones from 90 to 92 all fit.
   request = Request { ..as_drawn(tent(89)), cap_height: HeightRange { min: 89.3, max: 100 } }
   fit = fit_and_round(request, 0).fit
-  expect fit.cap == tent(90) and 89.5 <= fit.height < 89.7
-  expect fit.cap_length.is_near(model.length(tent(fit.height)), 1e-6)
+  expect fit.cap == tent(90) and fit.height == 90 and fit.cap_length.is_near(300, 1e-6)
 
   lowered = Request { ..request, cap_height: HeightRange { min: 0, max: 88.7 } }
   expect fit_and_round(lowered, 0).fit.cap == tent(88)

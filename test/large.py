@@ -117,7 +117,14 @@ def rounded(value, places):
 fine_bell = traced(bell, 100_000)
 in_full = json.loads(run(fine_bell, 450).stdout)
 as_text = json.loads(run(fine_bell, 450, "--places", "6").stdout, parse_float=str, parse_int=str)
-assert as_text == {field: rounded(value, 6) for field, value in in_full.items()}
+for field in "cap", "front_notch", "back_notch", "armhole_length":
+    assert as_text[field] == rounded(in_full[field], 6), field
+
+printed = [complex(float(x), float(y)) for x, y in as_text["cap"]]
+measured = length(printed, steps=16)
+assert as_text["cap_height"] == rounded(max(point.imag for point in printed), 6)
+assert as_text["cap_length"] == rounded(measured, 6), (as_text["cap_length"], measured)
+assert as_text["error"] == rounded(measured - 450 - ease, 6), (as_text["error"], measured)
 
 refused = run(fine_bell, 450, "--places", "4")
 assert (refused.returncode, refused.stdout) == (1, ""), refused.returncode
