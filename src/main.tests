@@ -614,3 +614,37 @@ test "the height is that of the printed cap" with scenarios {
         + `"cap_height":141,"armhole_length":443,"cap_length":466,"error":-1}`
   })
 }
+
+const blouse_in_cm = """
+  \{
+    "armhole": [
+      [[0, 0], [3.5, 0], [5.8, 2.5], [5.8, 7], [5.8, 11], [5, 15], [3.8, 18.5]],
+      [[0, 0], [2.8, 0.2], [4.8, 3.5], [4.8, 8.5], [4.8, 12.5], [4.4, 16.5], [3.6, 20]]
+    ],
+    "cap": [
+      [0, 0], [3.5, 0], [5.5, 2], [7.2, 5.2], [9.2, 9], [11.5, 12], [16.5, 12],
+      [21.5, 12], [24, 9.2], [26.4, 5.6], [28.4, 2.6], [30.5, 0], [34, 0]
+    ],
+    "ease": 1.5,
+    "tolerance": 0.2,
+    "cap_height": \{"min": 11, "max": 16\},
+    "notches": \{"front": 8, "back": 9.5\}
+  \}
+  """
+
+test "a notch is found on the printed cap, and is marked and labelled there" with scenarios {
+  with_tool(() => {
+    ended = run_command("--places 0 --svg cap.svg", input: with_sheet(blouse_in_cm, "cm", 0.6))
+    expect compact(ended)
+      == `{"cap":[[0,0],[4,0],[6,2],[7,6],[9,10],[12,13],[17,13],[22,13],[24,10],`
+        + `[26,6],[28,3],[31,0],[34,0]],"front_notch":[6,4],"back_notch":[26,5],`
+        + `"cap_height":13,"armhole_length":44,"cap_length":46,"error":0}`
+
+    svg = read_file("cap.svg") else panic("it wasn't saved")
+    seam = Spline { points: svg_reader.path(svg, "seam") }
+    [notch, on_cut] = svg_reader.line(svg, "back")
+    expect (notch - seam.start() - vec2(264.93, 52.9)).length() < 0.01
+    expect (on_cut - notch).length().is_near(6, 0.01)
+    expect ["front", "back"].all(text => model.encloses(seam, svg_reader.label(svg, text)))
+  })
+}

@@ -120,6 +120,22 @@ fn straddles(a: Point, b: Point, c: Point, d: Point) -> Bool {
   (b - a).cross(c - a) * (b - a).cross(d - a) < 0
 }
 
+// The curve is closed by the line between its ends. A ray from inside crosses that an odd number of
+// times.
+pub fn encloses(shape: Spline, point: Point) -> Bool {
+  outline = samples(shape, 100) + [shape.points[0]]
+  far_away = point + vec2(1e6, 123.456)
+  var is_inside = false
+  for at in 1..outline.size {
+    (a, b) = (outline[at - 1], outline[at])
+    if straddles(a, b, point, far_away) and straddles(point, far_away, a, b) {
+      is_inside = not is_inside
+    }
+  }
+
+  is_inside
+}
+
 pub fn height(shape: Spline) -> F64 {
   start = shape.points[0]
   line = shape.points[shape.points.size - 1] - start
