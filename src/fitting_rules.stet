@@ -30,7 +30,7 @@ pub spec fn has_true_figures(request: Request, fitted: Fit) -> Bool {
     and identical(fitted.error, fitted.cap_length - fitted.armhole_length - request.ease)
 }
 
-spec fn has_true_notches(notches: Notches, fitted: Fit) -> Bool {
+pub spec fn has_true_notches(notches: Notches, fitted: Fit) -> Bool {
   front = arc_length.point_along(fitted.cap, notches.front)
   back = arc_length.point_along(fitted.cap.reversed(), notches.back)
   identical(front, some(fitted.front_notch)) and identical(back, some(fitted.back_notch))

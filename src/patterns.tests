@@ -122,16 +122,21 @@ test "a pattern is fitted by the rules, or no allowed height fits it" (pattern: 
   expect_rules(request, fitted, error)
 }
 
-fn expect_figures(request: Request, fitted: Fit, error: F64) {
+fn expect_figures_and_notches(request: Request, fitted: Fit, error: F64) {
   (armhole, length) = (total_length(request.armhole), model.length(fitted.cap))
   expect (fitted.height - model.height(fitted.cap)).abs() <= error
   expect (fitted.armhole_length - armhole).abs() <= error
   expect (fitted.cap_length - length).abs() <= error
   expect (fitted.error - (length - armhole - request.ease)).abs() <= error
+
+  notches = request.notches
+  expect (fitted.front_notch - model.point_along(fitted.cap, notches.front)).length() <= error
+  expect (fitted.back_notch - model.point_along(fitted.cap, length - notches.back)).length()
+    <= error
 }
 
 fn expect_rules(request: Request, fitted: Fit, error: F64) {
-  expect_figures(request, fitted, error)
+  expect_figures_and_notches(request, fitted, error)
 
   armhole = total_length(request.armhole)
   length = model.length(fitted.cap)
@@ -147,11 +152,7 @@ fn expect_rules(request: Request, fitted: Fit, error: F64) {
   expect reshaped.size == drawn.size
   for index, point in reshaped { expect (point - drawn[index]).length() <= error }
 
-  notches = request.notches
-  expect notches.front + notches.back < min(armhole, length) + error
-  expect (fitted.front_notch - model.point_along(fitted.cap, notches.front)).length() <= error
-  expect (fitted.back_notch - model.point_along(fitted.cap, length - notches.back)).length()
-    <= error
+  expect request.notches.front + request.notches.back < min(armhole, length) + error
 }
 
 fn expect_no_fit(request: Request, refusal: Refusal, error: F64) {
@@ -246,10 +247,5 @@ test "a rounded cap keeps the rules, and is the plain rounding if that does" (
   expect curve.points.all(point => point == on_grid(point, places))
   expect curve.start() == draft.start() and curve.end() == draft.end()
   expect room_left(request, curve) >= -error
-  expect_figures(request, marked.fit, error)
-
-  front = model.point_along(curve, request.notches.front)
-  back = model.point_along(curve, model.length(curve) - request.notches.back)
-  expect (marked.fit.front_notch - front).length() <= 2 * last_place + error
-  expect (marked.fit.back_notch - back).length() <= 2 * last_place + error
+  expect_figures_and_notches(request, marked.fit, error)
 }

@@ -31,6 +31,9 @@ pub fn round(request: Request, exact: Marked, places: Places) -> Marked {
   // The figures are measured from the cap that they come with.
   claim if succeeds { has_own_figures(request, result.fit) }
 
+  // Each notch is walked to along that cap too, so the sheet's marks start on the seam.
+  claim if succeeds { has_own_notches(request, result) }
+
   // What's rounded is the fit that was given, or the draft at another allowed height that fits.
   claim if succeeds {
     identical(result.fit.cap, rounded_curve(exact.fit.cap, places))
@@ -212,6 +215,12 @@ spec fn keeps_rules(request: Request, curve: Spline) -> Bool {
 
 spec fn has_own_figures(request: Request, fit: Fit) -> Bool {
   identical(fit.height, cap.height(fit.cap)) and fitting.has_true_figures(request, fit)
+}
+
+spec fn has_own_notches(request: Request, marked: Marked) -> Bool {
+  fitting.has_true_notches(request.notches, marked.fit)
+    and shoulder.notch(request, marked.fit) returns notch
+    and identical(notch, marked.shoulder_notch)
 }
 
 spec fn has_notches_apart(marked: Marked) -> Bool {
