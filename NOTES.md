@@ -1,12 +1,7 @@
 # Notes
 
 ## Open questions about the spec
-- **What if `--places` would break a rule below?** Rounding moves the curve, so it can miss the
-  tolerance, move an underarm end, leave the allowed heights or touch itself. The rules are taken to
-  hold for the cap as it's printed. So another height that fits is rounded instead, and if none is
-  found, the pattern is refused with 1 and the reason.
-- **How near must a rounded notch be to its distance?** It can seldom be exact, so it's taken to be
-  near enough within two units of the last place.
+None.
 
 ## Rules that must always hold
 1. The cap I get measures my armhole plus my ease, within my tolerance.
@@ -18,15 +13,19 @@
 6. If an allowed height fits, I get a cap. If I'm refused, I'm told the true reason and get no curve.
 7. Every point of my cutting line is the allowance away from the nearest point of the seam, within
    0.1 mm, and the line never crosses itself or the seam.
-8. The seam and the notches on my sheet are those of the printed result, at true size and never
+8. The seam and the notches on my sheet are those of the printed cap, at true size and never
    mirrored.
 9. My shoulder notch is between the other two, and shares the ease as I asked.
 10. No number in a result that I get with `--places N` has more than N decimal places.
 11. Without `--places`, I get just what I got before there was such an option, apart from rule 12.
 12. `--svg` never replaces a pattern.
+13. With `--places`, the figures, the notches and the sheet's marks all describe the printed cap.
 
 ## Other rules that a user may notice
 The owner has settled these:
+- With `--places`, the rules hold for the cap as it's printed.
+- A notch is found at its distance along the printed cap, and only then rounded. It's allowed no
+  more drift than that.
 - The draft is stretched evenly, at right angles to the line between its underarm ends. So the seam
   below each notch changes its shape too, and the notch is then marked again at its distance.
 - The front and back notches are given as distances along the seam, one from each underarm end. They
@@ -88,8 +87,7 @@ Decimal places:
 - An underarm end that's drawn with more than N places is refused, since rounding would move it.
 - If the rounded cap breaks another rule, 41 evenly spaced heights across the tolerance are tried,
   nearest first. One between them may be missed. A refusal describes the first cap.
-- If a rounded notch is over two units of the last place from where it belongs on the rounded cap,
-  all of them are marked again on that cap. Two notches may not round to the same point.
-- The sheet shows the rounded cap and notches, so a mark may start a little off the seam.
+- Two notches may not round to the same point.
+- The sheet's marks start on the seam, at the notches as they are before they're rounded.
 - Every other refusal, even a sheet's, comes before one for rounding, and its figures ignore N.
 - Trying all 41 heights takes about ten seconds for a cap of 100,000 segments.

@@ -187,6 +187,17 @@ pub fn fit_at(request: Request, armhole: Length, height: F64) -> Fit {
   // A stretch can't make a crossing, but it can press two parts of the curve together.
   if crossing.find(curve) is some(near) { fail Refusal.fit_crosses(height, near) }
 
+  marked_out(request, armhole, curve, length, height)
+}
+
+// Gives a curve its notches and figures. It has to be long enough for the notches.
+pub fn marked_out(
+  request: Request,
+  armhole: Length,
+  curve: Spline,
+  length: Length,
+  height: F64,
+) -> Fit {
   Fit {
     cap: curve,
     height,
@@ -311,7 +322,7 @@ fn check_notches(notches: Notches, seam: Seam, length: Length) {
   if not (reach < length.low) { fail Refusal.notches_overlap(seam, reach, length.estimate()) }
 }
 
-pub fn mark(curve: Spline, distance: Distance) -> Point {
+fn mark(curve: Spline, distance: Distance) -> Point {
   arc_length.point_along(curve, distance)
     else panic("a notch that was checked is past the cap's end")
 }

@@ -74,11 +74,7 @@ fn main() -> u8 {
         and shoulder.notch(request, fitted) returns notch
         and any cli.read<Options> returned given {
           if given.places is some(places) {
-            rounding.round(
-              request,
-              Marked { fit: fitted, shoulder_notch: notch },
-              places,
-            ) returns shown
+            rounding.round(request, fitted, places) returns shown
               and output == pattern_file.format(shown.fit, shown.shoulder_notch, places).bytes
           } else {
             output == pattern_file.format(fitted, notch).bytes
@@ -100,11 +96,7 @@ fn main() -> u8 {
         and shoulder.notch(request, fitted) returns notch
         and any cli.read<Options> returned given {
           if given.places is some(places) {
-            rounding.round(
-              request,
-              Marked { fit: fitted, shoulder_notch: notch },
-              places,
-            ) returns shown
+            rounding.round(request, fitted, places) returns shown
               and sheet.draw(asked, shown.fit, shown.shoulder_notch) returns drawn
               and saved == svg_file.format(drawn).bytes
           } else {
@@ -224,7 +216,7 @@ fn main() -> u8 {
   }
 
   if options.places is some(places) {
-    marked = rounding.round(request, marked, places) catch refusal { return refuse(refusal) }
+    marked = rounding.round(request, fit, places) catch refusal { return refuse(refusal) }
     if options.svg is not none and request.sheet is some(asked) {
       drawing = sheet.draw(asked, marked.fit, marked.shoulder_notch) catch refusal {
         return report_error(exit_refused, "refused: with --places {places}, {refusal.message()}")

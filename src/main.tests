@@ -547,7 +547,8 @@ test "a sheet's refusal comes before one for rounding, and neither saves anythin
   })
 }
 
-test "the sheet has the rounded seam and notches that are printed" with scenarios {
+test "the sheet has the printed seam, and marks on it that round to the printed notches"
+    with scenarios {
   with_tool(() => {
     pattern = with_sheet(with_field(blouse, shoulder_field), "mm", 10)
     ended = run_command("--places 0 --svg cap.svg", input: pattern)
@@ -555,10 +556,17 @@ test "the sheet has the rounded seam and notches that are printed" with scenario
 
     svg = read_file("cap.svg") else panic("it wasn't saved")
     seam = Spline { points: svg_reader.path(svg, "seam") }
-    notches = ["front", "back", "shoulder"].map(id => svg_reader.line(svg, id)[0])
-    for point in seam.points + notches {
+    for point in seam.points {
       drawn = (point - seam.start()).map(length => length.round_to(5))
       expect ended.stdout.contains("[{drawn.x}, {drawn.y}]")
+    }
+
+    for id in ["front", "back", "shoulder"] {
+      notch = svg_reader.line(svg, id)[0]
+      drawn = (notch - seam.start()).map(length => length.round())
+      expect ended.stdout.contains("\"{id}_notch\": [{drawn.x}, {drawn.y}]")
+      expect model.distance(model.samples(seam), notch) < 1e-4
+      expect model.encloses(seam, svg_reader.label(svg, id))
     }
 
     expect model.keeps_allowance(svg_reader.path(svg, "cut"), seam, 10)

@@ -8,7 +8,7 @@ import ./fitting { Fit }
 import ./model
 import ./refusal { Refusal }
 import ./request { HeightRange, Notches, Request, Shoulder }
-import ./rounding { Marked }
+import ./rounding
 import ./shoulder
 import ./spline { Point, Spline }
 
@@ -237,7 +237,7 @@ test "a rounded cap keeps the rules, and is the plain rounding if that does" (
   plain = Spline { points: exact.cap.points.map(point => on_grid(point, places)) }
   is_plain_sound = room_left(request, plain) > error
     and (exact.front_notch - exact.back_notch).length() > 5 * last_place
-  marked = rounding.round(request, Marked { fit: exact, shoulder_notch: none }, places) catch _ {
+  marked = rounding.round(request, exact, places) catch _ {
     expect not is_plain_sound
     return
   }

@@ -15,17 +15,14 @@ pub data Marked { fit: Fit, shoulder_notch: Point? }
 // As in a fit, a height is only good to this share of the cap's length.
 const noise_share = 1e-9
 
-// This is in units of the last place. Rounding a notch and its seam can part them by 1.4 of those.
-const most_drift = 2.0
-
 const steps_across_tolerance = 40
 
-// Rounds `exact`, or if that would spoil it, the nearest other fit that's found to survive. The
-// four figures are measured from the rounded cap, and are only rounded as they're written.
-pub fn round(request: Request, exact: Marked, places: Places) -> Marked {
+// Rounds the cap of `exact`, or if that would spoil it, the nearest other fit's that's found to
+// survive. The figures and notches are the rounded cap's, and are only rounded as they're written.
+pub fn round(request: Request, exact: Fit, places: Places) -> Marked {
   // Rounding never costs a cap its fit, and never puts two notches on one point.
   claim if succeeds {
-    keeps_rules(request, result.fit.cap) and has_notches_apart(result)
+    keeps_rules(request, result.fit.cap) and has_notches_apart(result, places)
   }
 
   // The figures are measured from the cap that they come with.
@@ -36,21 +33,21 @@ pub fn round(request: Request, exact: Marked, places: Places) -> Marked {
 
   // What's rounded is the fit that was given, or the draft at another allowed height that fits.
   claim if succeeds {
-    identical(result.fit.cap, rounded_curve(exact.fit.cap, places))
+    identical(result.fit.cap, rounded_curve(exact.cap, places))
       or is_rounded_draft(request, result.fit.cap, places)
   }
 
   // But for its notches, a cap is only refused if rounding it does break a rule.
   claim if fails refusal {
     refusal is :too_few_places(_, harm)
-      and (harm is :notches_meet or not keeps_rules(request, rounded_curve(exact.fit.cap, places)))
+      and (harm is :notches_meet or not keeps_rules(request, rounded_curve(exact.cap, places)))
   }
 
   armhole = fitting.armhole_length(request.armhole)
-  rounded(request, armhole, exact, places) catch harm {
+  checked(request, armhole, rounded_curve(exact.cap, places), places) catch harm {
     // The ends are the same at every height.
     if harm is :moves_end(_) { fail Refusal.too_few_places(places, harm) }
-    at_another_height(request, armhole, exact.fit.height, places)
+    at_another_height(request, armhole, exact.height, places)
       else fail Refusal.too_few_places(places, harm)
   }
 }
@@ -59,17 +56,17 @@ fn at_another_height(request: Request, armhole: Length, first: F64, places: Plac
   proved require identical(armhole, fitting.length_of_all(request.armhole))
   claim if result is some(marked) {
     keeps_rules(request, marked.fit.cap)
-      and has_notches_apart(marked)
+      and has_notches_apart(marked, places)
       and has_own_figures(request, marked.fit)
+      and has_own_notches(request, marked)
       and is_rounded_draft(request, marked.fit.cap, places)
   }
 
   for height in other_heights(request, armhole, first) {
     fit = fitting.fit_at(request, armhole, height) catch _ { continue }
-    if is_plainly_off(request, armhole, rounded_curve(fit.cap, places)) { continue }
-
-    shoulder_notch = shoulder.notch(request, fit) catch _ { continue }
-    return rounded(request, armhole, Marked { fit, shoulder_notch }, places) catch _ { continue }
+    curve = rounded_curve(fit.cap, places)
+    if is_plainly_off(request, armhole, curve) { continue }
+    return checked(request, armhole, curve, places) catch _ { continue }
   }
 
   none
@@ -99,47 +96,30 @@ fn other_heights(request: Request, armhole: Length, first: F64) -> List<F64> {
     )
 }
 
-fn rounded(request: Request, armhole: Length, exact: Marked, places: Places) -> Marked {
+// Accepts a rounded curve only if it keeps the rules, and then measures it and finds its notches.
+fn checked(request: Request, armhole: Length, curve: Spline, places: Places) -> Marked {
   proved require identical(armhole, fitting.length_of_all(request.armhole))
   claim if succeeds {
-    keeps_rules(request, result.fit.cap)
-      and has_notches_apart(result)
+    identical(result.fit.cap, curve)
+      and keeps_rules(request, curve)
+      and has_notches_apart(result, places)
       and has_own_figures(request, result.fit)
-      and identical(result.fit.cap, rounded_curve(exact.fit.cap, places))
+      and has_own_notches(request, result)
   }
 
-  claim if fails harm {
-    harm is :notches_meet or not keeps_rules(request, rounded_curve(exact.fit.cap, places))
-  }
+  claim if fails harm { harm is :notches_meet or not keeps_rules(request, curve) }
 
-  curve = rounded_curve(exact.fit.cap, places)
   length = arc_length.measure(curve)
   check_cap(request, armhole, curve, length)
 
-  fit = Fit {
-    ..exact.fit,
-    cap: curve,
-    height: cap.height(curve),
-    armhole_length: armhole.estimate(),
-    cap_length: length.estimate(),
-    error: length.estimate() - armhole.estimate() - request.ease,
-  }
+  fit = fitting.marked_out(request, armhole, curve, length, cap.height(curve))
+  shoulder_notch = shoulder.notch(request, fit) catch _ { fail Harm.notches_meet }
 
-  // Rounding many points can lengthen one part of the seam, which would put ease below a notch.
-  kept = with_rounded_notches(Marked { ..exact, fit }, places)
-  walked = marked_again(request, fit)
-  marked = if notches_agree(kept, walked, places) {
-    kept
-  } else {
-    with_rounded_notches(walked, places)
-  }
+  (front, back) = (rounded_point(fit.front_notch, places), rounded_point(fit.back_notch, places))
+  middle = shoulder_notch.map(notch => rounded_point(notch, places))
+  if front == back or middle == front or middle == back { fail Harm.notches_meet }
 
-  (front, back) = (marked.fit.front_notch, marked.fit.back_notch)
-  if front == back or marked.shoulder_notch == front or marked.shoulder_notch == back {
-    fail Harm.notches_meet
-  }
-
-  marked
+  Marked { fit, shoulder_notch }
 }
 
 fn check_cap(request: Request, armhole: Length, curve: Spline, length: Length) {
@@ -163,35 +143,6 @@ fn check_cap(request: Request, armhole: Length, curve: Spline, length: Length) {
 
   if crossing.find(curve) is some(near) { fail Harm.crosses(near) }
   if not (request.notches.front + request.notches.back < length.low) { fail Harm.notches_meet }
-}
-
-// Walks to each notch along the rounded cap.
-fn marked_again(request: Request, fit: Fit) -> Marked {
-  shoulder_notch = shoulder.notch(request, fit) catch _ { fail Harm.notches_meet }
-  front_notch = fitting.mark(fit.cap, request.notches.front)
-  back_notch = fitting.mark(fit.cap.reversed(), request.notches.back)
-  Marked { fit: Fit { ..fit, front_notch, back_notch }, shoulder_notch }
-}
-
-fn notches_agree(one: Marked, other: Marked, places: Places) -> Bool {
-  limit = most_drift / F64(10).powi(places)
-  if one.shoulder_notch is some(first) and other.shoulder_notch is some(second) {
-    if not ((first - second).length() <= limit) { return false }
-  }
-
-  (one.fit.front_notch - other.fit.front_notch).length() <= limit
-    and (one.fit.back_notch - other.fit.back_notch).length() <= limit
-}
-
-fn with_rounded_notches(marked: Marked, places: Places) -> Marked {
-  Marked {
-    fit: Fit {
-      ..marked.fit,
-      front_notch: rounded_point(marked.fit.front_notch, places),
-      back_notch: rounded_point(marked.fit.back_notch, places),
-    },
-    shoulder_notch: marked.shoulder_notch.map(notch => rounded_point(notch, places)),
-  }
 }
 
 fn rounded_curve(curve: Spline, places: Places) -> Spline {
@@ -223,9 +174,13 @@ spec fn has_own_notches(request: Request, marked: Marked) -> Bool {
     and identical(notch, marked.shoulder_notch)
 }
 
-spec fn has_notches_apart(marked: Marked) -> Bool {
-  (front, back) = (marked.fit.front_notch, marked.fit.back_notch)
-  front != back and not (marked.shoulder_notch is some(notch) and (notch == front or notch == back))
+spec fn has_notches_apart(marked: Marked, places: Places) -> Bool {
+  front = rounded_point(marked.fit.front_notch, places)
+  back = rounded_point(marked.fit.back_notch, places)
+  front != back
+    and if marked.shoulder_notch is some(notch) {
+      rounded_point(notch, places) != front and rounded_point(notch, places) != back
+    }
 }
 
 spec fn is_rounded_draft(request: Request, curve: Spline, places: Places) -> Bool {

@@ -1,7 +1,6 @@
 import vectors { vec2 }
 import ./model
 import ./request { HeightRange, Notches, Shoulder }
-import ./shoulder
 
 // The draft fits as it's drawn, and no other height is allowed.
 fn as_drawn(draft: Spline) -> Request {
@@ -17,17 +16,20 @@ fn as_drawn(draft: Spline) -> Request {
 }
 
 fn fit_and_round(request: Request, places: Places) -> Marked {
-  fit = fitting.fit(request)
-  round(request, Marked { fit, shoulder_notch: shoulder.notch(request, fit) }, places)
+  round(request, fitting.fit(request), places)
 }
 
 // It measures 300 at a height of 90, and 1.2 more for each unit above that.
 fn tent(height: F64) -> Spline { model.polyline([(0, 0), (120, height), (240, 0)]) }
 
+fn is_at(point: Point?, x: F64, y: F64) -> Bool {
+  point is some(found) and (found - vec2(x, y)).length() < 1e-3
+}
+
 test "a cap that keeps the rules is just rounded" {
   fit = fit_and_round(as_drawn(model.polyline([(0, 0), (120.3, 90), (240, 0)])), 0).fit
   expect fit.cap == tent(90)
-  expect fit.front_notch == vec2(40.0, 30.0) and fit.back_notch == vec2(180.0, 45.0)
+  expect is_at(fit.front_notch, 40, 30) and is_at(fit.back_notch, 180, 45)
 }
 
 test "an underarm end is never moved" {
@@ -61,20 +63,20 @@ test "a narrow neck isn't rounded shut" {
 
 const halfway = Shoulder { front_pieces: 1, front_share: 0.5 }
 
-test "the notches are marked again if rounding moves them along the seam" {
+test "the notches are walked to along the rounded cap" {
   // The first 60 of the seam zigzag slightly. Once rounded, each step is 1 across and 1 up or down.
   zigzag = List.filled_by(60, step => (F64(step + 1), if step % 2 == 0 { 0.51 } else { 0.49 }))
   draft = model.polyline([(0.0, 0.0)] + zigzag + [(120.0, 80.0), (180.0, 0.0)])
   request = Request { ..as_drawn(draft), tolerance: 30, shoulder: halfway }
   marked = fit_and_round(request, 0)
-  expect marked.fit.front_notch == vec2(35.0, 1.0) and marked.fit.back_notch == vec2(135.0, 60.0)
-  expect marked.shoulder_notch == vec2(95.0, 46.0)
+  expect is_at(marked.fit.front_notch, 35.355, 0.645) and is_at(marked.fit.back_notch, 135, 60)
+  expect is_at(marked.shoulder_notch, 94.544, 46.059)
 
   turned = Request { ..request, cap: draft.reversed(), shoulder: none }
-  expect fit_and_round(turned, 0).fit.back_notch == vec2(53.0, 1.0)
+  expect is_at(fit_and_round(turned, 0).fit.back_notch, 53.033, 0.967)
 
   only_shoulder = Request { ..request, notches: Notches { front: 0, back: 0 } }
-  expect fit_and_round(only_shoulder, 0).shoulder_notch == vec2(95.0, 46.0)
+  expect is_at(fit_and_round(only_shoulder, 0).shoulder_notch, 94.544, 46.059)
 }
 
 test "two notches aren't rounded to one point" {

@@ -117,7 +117,7 @@ def rounded(value, places):
 fine_bell = traced(bell, 100_000)
 in_full = json.loads(run(fine_bell, 450).stdout)
 as_text = json.loads(run(fine_bell, 450, "--places", "6").stdout, parse_float=str, parse_int=str)
-for field in "cap", "front_notch", "back_notch", "armhole_length":
+for field in "cap", "armhole_length":
     assert as_text[field] == rounded(in_full[field], 6), field
 
 printed = [complex(float(x), float(y)) for x, y in as_text["cap"]]
@@ -125,6 +125,14 @@ measured = length(printed, steps=16)
 assert as_text["cap_height"] == rounded(max(point.imag for point in printed), 6)
 assert as_text["cap_length"] == rounded(measured, 6), (as_text["cap_length"], measured)
 assert as_text["error"] == rounded(measured - 450 - ease, 6), (as_text["error"], measured)
+
+# The segments are so short and straight that the rest of a walk is a chord.
+for field, points, distance in ("front_notch", printed, 80), ("back_notch", printed[::-1], 95):
+    notch = complex(*map(float, as_text[field]))
+    reach = abs(notch - points[0])
+    at = 3 * sum(abs(point - points[0]) < reach for point in points[3::3])
+    walked = length(points[: at + 1], steps=16) + abs(notch - points[at])
+    assert abs(walked - distance) <= 1e-6, walked
 
 refused = run(fine_bell, 450, "--places", "4")
 assert (refused.returncode, refused.stdout) == (1, ""), refused.returncode
