@@ -3,6 +3,7 @@
 import json
 import os
 import subprocess
+import sys
 
 blouse = {
     "armhole": [
@@ -51,4 +52,18 @@ def check(pattern, counts_of_places):
         assert rounded <= 5 * plain
 
 
-check(traced(10_000), [2])
+def check_variants(pattern, counts_of_places):
+    check(pattern, counts_of_places)
+
+    # These are refused for their length, and for notches that round to one point at any height.
+    check({**pattern, "ease": 90}, counts_of_places)
+    armhole = [[[0, 0], [0, 0], [size, 0], [size, 0]] for size in (80.000001, 362)]
+    shoulder = {"front_pieces": 1, "front_share": 0}
+    check({**pattern, "armhole": armhole, "shoulder": shoulder}, counts_of_places)
+
+
+if sys.argv[1:] == ["--full-size"]:
+    check_variants(traced(10_000), range(7))
+else:
+    check(traced(10_000), [2])
+    check_variants(traced(4_000), [0, 1, 3])
