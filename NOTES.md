@@ -90,4 +90,4 @@ Decimal places:
 - Two notches may not round to the same point.
 - The sheet's marks start on the seam, at the notches as they are before they're rounded.
 - Every other refusal, even a sheet's, comes before one for rounding, and its figures ignore N.
-- Trying all 41 heights takes about ten seconds for a cap of 100,000 segments.
+- A traced cap of 10,000 segments takes no more than about five times as long as without `--places`.

@@ -161,7 +161,7 @@ fn may_another_length_fit(request: Request, armhole: Length, refusal: Refusal) -
 }
 
 // Reshapes the draft to one height, and accepts the result only if it passes every check.
-pub fn fit_at(request: Request, armhole: Length, height: F64) -> Fit {
+fn fit_at(request: Request, armhole: Length, height: F64) -> Fit {
   proved require identical(armhole, length_of_all(request.armhole))
   claim succeeds == fits_at(request, height)
   claim if succeeds {
@@ -280,9 +280,11 @@ fn fallback_height(request: Request, armhole: Length, fallback: Fallback) -> F64
   }
 }
 
-// Returns the least and the greatest allowed heights that keep the length within the tolerance.
-pub fn heights_in_tolerance(request: Request, armhole: Length) -> (F64, F64) {
-  (fallback_height(request, armhole, :off_by(-1)), fallback_height(request, armhole, :off_by(1)))
+// Returns allowed heights that span all of those at which the cap is within `margin` of the armhole
+// plus ease. They may span a little more, since finding them closely is slow on a large cap.
+pub fn heights_within(request: Request, armhole: Length, margin: F64) -> (F64, F64) {
+  (target, aim) = (armhole.estimate() + request.ease, margin * share_of_tolerance)
+  (height_for(request, target - margin - aim, aim), height_for(request, target + margin + aim, aim))
 }
 
 // Returns the allowed height at which the cap comes nearest to the target length, or within `aim`.

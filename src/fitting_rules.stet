@@ -45,7 +45,7 @@ spec fn is_sound(request: Request) -> Bool {
     and every piece in request.armhole { crossing.find(piece) is none }
 }
 
-pub spec fn fits_at(request: Request, height: F64) -> Bool {
+spec fn fits_at(request: Request, height: F64) -> Bool {
   curve = draft_at(request, height)
   length = arc_length.measure(curve)
   has_height(curve, height)

@@ -15,9 +15,17 @@ pub data Marked { fit: Fit, shoulder_notch: Point? }
 // As in a fit, a height is only good to this share of the cap's length.
 const noise_share = 1e-9
 
+// These shares of the length take a hundredth and a tenth of the time of the closest measurement.
+const finest_rough_share = 1e-6
+const reported_share = 1e-8
+
 const steps_across_tolerance = 40
 
-// Rounds the cap of `exact`, or if that would spoil it, the nearest other fit's that's found to
+// Measuring a cap closely takes as long as all the rest of a fit. So the other caps that get that
+// far may only have this many segments between them, though there's always one.
+const segments_to_check = 4000
+
+// Rounds the cap of `exact`, or if that would spoil it, the draft at a height that's found to
 // survive. The figures and notches are the rounded cap's, and are only rounded as they're written.
 pub fn round(request: Request, exact: Fit, places: Places) -> Marked {
   // Rounding never costs a cap its fit, and never puts two notches on one point.
@@ -31,7 +39,7 @@ pub fn round(request: Request, exact: Fit, places: Places) -> Marked {
   // Each notch is walked to along that cap too, so the sheet's marks start on the seam.
   claim if succeeds { has_own_notches(request, result) }
 
-  // What's rounded is the fit that was given, or the draft at another allowed height that fits.
+  // What's rounded is the fit that was given, or the draft at another allowed height.
   claim if succeeds {
     identical(result.fit.cap, rounded_curve(exact.cap, places))
       or is_rounded_draft(request, result.fit.cap, places)
@@ -40,7 +48,7 @@ pub fn round(request: Request, exact: Fit, places: Places) -> Marked {
   // But for its notches, a cap is only refused if rounding it does break a rule.
   claim if fails refusal {
     refusal is :too_few_places(_, harm)
-      and (harm is :notches_meet or not keeps_rules(request, rounded_curve(exact.cap, places)))
+      and (harm is :notches_meet or breaks_rule(request, rounded_curve(exact.cap, places)))
   }
 
   armhole = fitting.armhole_length(request.armhole)
@@ -62,29 +70,49 @@ fn at_another_height(request: Request, armhole: Length, first: F64, places: Plac
       and is_rounded_draft(request, marked.fit.cap, places)
   }
 
+  var checks_left = max(segments_to_check / request.cap.segments().size, 1)
   for height in other_heights(request, armhole, first) {
-    fit = fitting.fit_at(request, armhole, height) catch _ { continue }
-    curve = rounded_curve(fit.cap, places)
-    if is_plainly_off(request, armhole, curve) { continue }
+    if checks_left == 0 { break }
+
+    curve = rounded_curve(cap.stretched(request.cap, height / cap.height(request.cap)), places)
+    if is_plainly_spoiled(request, armhole, curve) { continue }
+
+    checks_left -= 1
     return checked(request, armhole, curve, places) catch _ { continue }
   }
 
   none
 }
 
+// Rules out most caps without measuring them closely.
+fn is_plainly_spoiled(request: Request, armhole: Length, curve: Spline) -> Bool {
+  if is_plainly_off(request, armhole, curve) { return true }
+
+  length = arc_length.measure(curve, within: longest(request, armhole) * finest_rough_share)
+  check_shape(request, curve, length) catch _ { return true }
+  length.high <= request.notches.front + request.notches.back
+}
+
 // Rounding makes a cap of many segments jagged, and so slow to measure closely. Rough bounds are
-// usually enough to rule it out.
+// usually enough to show that it's too long or too short.
 fn is_plainly_off(request: Request, armhole: Length, curve: Spline) -> Bool {
-  shortest = armhole.low + request.ease - request.tolerance
-  longest = armhole.high + request.ease + request.tolerance
-  [1e-2, 1e-4, 1e-6].any(share => {
-    length = arc_length.measure(curve, within: longest * share)
-    length.high < shortest or length.low > longest
-  })
+  claim if result { is_surely_off(request, armhole, curve) }
+
+  for share in [1e-2, 1e-4, finest_rough_share] {
+    length = arc_length.measure(curve, within: longest(request, armhole) * share)
+    if length.high - armhole.low - request.ease < -request.tolerance { return true }
+    if length.low - armhole.high - request.ease > request.tolerance { return true }
+  }
+
+  false
+}
+
+fn longest(request: Request, armhole: Length) -> F64 {
+  armhole.high + request.ease + request.tolerance
 }
 
 fn other_heights(request: Request, armhole: Length, first: F64) -> List<F64> {
-  (low, high) = fitting.heights_in_tolerance(request, armhole)
+  (low, high) = fitting.heights_within(request, armhole, request.tolerance)
   heights = List.filled_by(steps_across_tolerance + 1, step => {
     low + (high - low) * F64(step) / F64(steps_across_tolerance)
   })
@@ -107,10 +135,9 @@ fn checked(request: Request, armhole: Length, curve: Spline, places: Places) -> 
       and has_own_notches(request, result)
   }
 
-  claim if fails harm { harm is :notches_meet or not keeps_rules(request, curve) }
+  claim if fails harm { harm is :notches_meet or breaks_rule(request, curve) }
 
-  length = arc_length.measure(curve)
-  check_cap(request, armhole, curve, length)
+  length = check_cap(request, armhole, curve)
 
   fit = fitting.marked_out(request, armhole, curve, length, cap.height(curve))
   shoulder_notch = shoulder.notch(request, fit) catch _ { fail Harm.notches_meet }
@@ -122,27 +149,43 @@ fn checked(request: Request, armhole: Length, curve: Spline, places: Places) -> 
   Marked { fit, shoulder_notch }
 }
 
-fn check_cap(request: Request, armhole: Length, curve: Spline, length: Length) {
+// Returns the curve's length, if it keeps the rules.
+fn check_cap(request: Request, armhole: Length, curve: Spline) -> Length {
   proved require identical(armhole, fitting.length_of_all(request.armhole))
-  proved require identical(length, arc_length.measure(curve))
-  claim succeeds == keeps_rules(request, curve)
+  claim if succeeds {
+    keeps_rules(request, curve) and identical(result, arc_length.measure(curve))
+  }
+
+  claim if fails { breaks_rule(request, curve) }
 
   if curve.start() != request.cap.start() { fail Harm.moves_end(request.cap.start()) }
   if curve.end() != request.cap.end() { fail Harm.moves_end(request.cap.end()) }
 
+  if is_plainly_off(request, armhole, curve) {
+    rough = arc_length.measure(curve, within: longest(request, armhole) * reported_share)
+    fail Harm.misses_length(rough.estimate() - armhole.estimate() - request.ease)
+  }
+
+  length = arc_length.measure(curve)
   least_error = length.low - armhole.high - request.ease
   most_error = length.high - armhole.low - request.ease
   if not (-request.tolerance <= least_error and most_error <= request.tolerance) {
     fail Harm.misses_length(length.estimate() - armhole.estimate() - request.ease)
   }
 
+  check_shape(request, curve, length)
+  if not (request.notches.front + request.notches.back < length.low) { fail Harm.notches_meet }
+
+  length
+}
+
+fn check_shape(request: Request, curve: Spline, length: Length) {
   (height, range) = (cap.height(curve), request.cap_height)
   noise = length.high * noise_share
   if not (height - range.max <= noise) { fail Harm.too_high(height - range.max) }
   if not (range.min - height <= noise) { fail Harm.too_low(range.min - height) }
 
   if crossing.find(curve) is some(near) { fail Harm.crosses(near) }
-  if not (request.notches.front + request.notches.back < length.low) { fail Harm.notches_meet }
 }
 
 fn rounded_curve(curve: Spline, places: Places) -> Spline {
@@ -162,6 +205,20 @@ spec fn keeps_rules(request: Request, curve: Spline) -> Bool {
     and request.cap_height.min - cap.height(curve) <= length.high * 1e-9
     and crossing.find(curve) is none
     and fitting.has_room(request.notches, length)
+}
+
+spec fn breaks_rule(request: Request, curve: Spline) -> Bool {
+  not keeps_rules(request, curve)
+    or is_surely_off(request, fitting.length_of_all(request.armhole), curve)
+}
+
+// However roughly a curve is measured, its length is between the bounds.
+spec fn is_surely_off(request: Request, armhole: Length, curve: Spline) -> Bool {
+  any within: F64 {
+    length = arc_length.measure(curve, within)
+    length.high - armhole.low - request.ease < -request.tolerance
+      or length.low - armhole.high - request.ease > request.tolerance
+  }
 }
 
 spec fn has_own_figures(request: Request, fit: Fit) -> Bool {
@@ -186,7 +243,6 @@ spec fn has_notches_apart(marked: Marked, places: Places) -> Bool {
 spec fn is_rounded_draft(request: Request, curve: Spline, places: Places) -> Bool {
   any height: F64 {
     fitting.is_allowed(request, height)
-      and fitting.fits_at(request, height)
       and identical(curve, rounded_curve(fitting.draft_at(request, height), places))
   }
 }
