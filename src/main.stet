@@ -5,13 +5,9 @@
 import cli
 import io
 import system
+import ./answer
 import ./decimals { Places }
-import ./fitting
 import ./pattern_file
-import ./refusal { Refusal }
-import ./rounding { Marked }
-import ./sheet { Drawing }
-import ./shoulder
 import ./svg_file
 
 // Reshapes a sleeve cap to measure its armhole plus ease, and prints it as JSON.
@@ -33,8 +29,6 @@ const exit_output_lost: u8 = 3
 fn report_error(exit_code: u8, message: Str) -> u8 {
   io.report(exit_code, "fit-cap: {system.unquoted_line(message)}")
 }
-
-fn refuse(refusal: Refusal) -> u8 { report_error(exit_refused, "refused: {refusal.message()}") }
 
 // A drawing's path that can't be looked up isn't the pattern's, which was just read.
 fn would_overwrite_pattern(options: Options) -> Bool {
@@ -65,44 +59,38 @@ fn spare_pattern(options: Options) -> u8 {
 }
 
 fn main() -> u8 {
-  // Apart from --help, all that's printed is the fit of the pattern that was read, once. So a
-  // refusal comes with no curve. It's rounded just when that was asked for.
-  claim before io.write_stdout(output) {
+  // The answer is worked out once, for the pattern that was read and the options that were given.
+  claim before answer.work_out(request, places, asked) {
     any io.Reader.read_all(_, _) returned source {
-      pattern_file.parse(source) returns request
-        and fitting.fit(request) returns fitted
-        and shoulder.notch(request, fitted) returns notch
-        and any cli.read<Options> returned given {
-          if given.places is some(places) {
-            rounding.round(request, fitted, places) returns shown
-              and output == pattern_file.format(shown.fit, shown.shoulder_notch, places).bytes
+      pattern_file.parse(source) returns parsed and identical(request, parsed)
+    }
+      and any cli.read<Options> returned given {
+        places == given.places
+          and if given.svg is none {
+            asked is none
           } else {
-            output == pattern_file.format(fitted, notch).bytes
+            asked is not none and identical(asked, request.sheet)
           }
-        }
+      }
+  }
+
+  claim answer.work_out.calls.size <= 1
+
+  // Apart from --help, all that's printed is that answer, once. So a refusal comes with no curve.
+  claim before io.write_stdout(output) {
+    any answer.work_out(_, places, _) returned found {
+      output == pattern_file.format(found.marked.fit, found.marked.shoulder_notch, places).bytes
     }
   }
 
   claim io.write_stdout.calls.size <= 1, io.Reader.read_all.calls.size <= 1
   claim never uses Stdout except [io.write_stdout, cli.read, cli.report]
 
-  // All that's saved is the drawing of that same fit, once, and only if it was asked for. So a
-  // refusal or bad input leaves every file alone.
+  // All that's saved is that answer's drawing, once, and only if it was asked for. So a refusal or
+  // bad input leaves every file alone.
   claim before io.save(_, saved, _) {
-    any io.Reader.read_all(_, _) returned source {
-      pattern_file.parse(source) returns request
-        and request.sheet is some(asked)
-        and fitting.fit(request) returns fitted
-        and shoulder.notch(request, fitted) returns notch
-        and any cli.read<Options> returned given {
-          if given.places is some(places) {
-            rounding.round(request, fitted, places) returns shown
-              and sheet.draw(asked, shown.fit, shown.shoulder_notch) returns drawn
-              and saved == svg_file.format(drawn).bytes
-          } else {
-            sheet.draw(asked, fitted, notch) returns drawn and saved == svg_file.format(drawn).bytes
-          }
-        }
+    any answer.work_out(_, _, asked) returned found {
+      asked is not none and found.drawing is some(drawn) and saved == svg_file.format(drawn).bytes
     }
   }
 
@@ -120,47 +108,24 @@ fn main() -> u8 {
   claim io.save.calls.size <= 1
   claim never uses files except [files.read, io.save]
   claim if result == 1 or result == 2 { io.save never called }
-  claim before sheet.draw(_, _, _) {
-    any cli.read<Options> returned given { given.svg is not none }
-  }
-
-  // Nothing is refused for its rounding without --places, or ahead of any other refusal.
-  claim before rounding.round(pattern, _, _) {
-    fitting.fit(pattern) returns fitted
-      and shoulder.notch(pattern, fitted) returns _
-      and any cli.read<Options> returned given { given.places is not none }
-      and (sheet.draw returned _ or any cli.read<Options> returned given { given.svg is none })
-  }
 
   // If there's to be a drawing, nothing is printed until it's saved.
   claim before io.write_stdout(_) {
     io.save returned _ or any cli.read<Options> returned given { given.svg is none }
   }
 
-  // A fit is never held back, and the exit code says what happened.
+  // An answer is never held back, and the exit code says what happened.
   claim result != 0 or io.write_stdout returned _ or cli.read failed _
-  claim result != 1
-    or fitting.fit failed _
-    or shoulder.notch failed _
-    or sheet.draw failed _
-    or rounding.round failed _
-    or cli.read failed _
+  claim result != 1 or answer.work_out failed _ or cli.read failed _
   claim after pattern_file.parse(_) returned request {
-    fitting.fit called
+    answer.work_out called
       or io.is_same_file returned true
       or (request.sheet is none and report_error(exit_code: 2) called)
   }
 
-  claim after fitting.fit(_) returned _ { shoulder.notch called }
-  claim not (shoulder.notch returned _)
-    or io.write_stdout called
-    or sheet.draw called
-    or rounding.round failed _
-
-  claim after sheet.draw(_, _, _) returned _ {
-    io.save called
-      or rounding.round failed _
-      or sheet.draw failed _
+  claim after answer.work_out(_, _, _) returned _ {
+    io.write_stdout called
+      or io.save called
       or (result == 2 and holds_pattern returned true)
       or (result == 3 and holds_pattern failed _)
   }
@@ -170,15 +135,13 @@ fn main() -> u8 {
     result == if io.write_stdout returned _ { 0 } else { 3 }
   }
 
-  // Rounding may try a cap whose shoulder is refused, and then go on to another.
-  claim not (shoulder.notch failed _) or result == 1 or rounding.round returned _
-  claim if fitting.fit failed _ or sheet.draw failed _ or rounding.round failed _ { result == 1 }
+  claim if answer.work_out failed _ { result == 1 }
   claim if pattern_file.parse failed _ { result == 2 }
   claim if io.save failed _ { result == 3 }
 
   // It only stops before the fit if the arguments or the pattern can't be read, or don't suit each
   // other, or if the sheet's file holds a pattern.
-  claim fitting.fit called
+  claim answer.work_out called
     or cli.read failed _
     or (result == 2 and holds_pattern returned true)
     or io.reader_or_stdin failed _
@@ -206,25 +169,12 @@ fn main() -> u8 {
 
   if would_overwrite_pattern(options) { return spare_pattern(options) }
 
-  fit = fitting.fit(request) catch refusal { return refuse(refusal) }
-  shoulder_notch = shoulder.notch(request, fit) catch refusal { return refuse(refusal) }
-
-  // The sheet is first drawn before any rounding, so that its refusals don't change with --places.
-  var marked = Marked { fit, shoulder_notch }, drawing: Drawing? = none
-  if options.svg is not none and request.sheet is some(asked) {
-    drawing = sheet.draw(asked, fit, shoulder_notch) catch refusal { return refuse(refusal) }
+  asked = if options.svg is none { none } else { request.sheet }
+  found = answer.work_out(request, options.places, asked) catch refusal {
+    return report_error(exit_refused, "refused: {refusal.message()}")
   }
 
-  if options.places is some(places) {
-    marked = rounding.round(request, fit, places) catch refusal { return refuse(refusal) }
-    if options.svg is not none and request.sheet is some(asked) {
-      drawing = sheet.draw(asked, marked.fit, marked.shoulder_notch) catch refusal {
-        return report_error(exit_refused, "refused: with --places {places}, {refusal.message()}")
-      }
-    }
-  }
-
-  if options.svg is some(file) and drawing is some(drawn) {
+  if options.svg is some(file) and found.drawing is some(drawn) {
     {
       // A pattern may have been put there while the input was read and fitted.
       if holds_pattern(file.path()) { return spare_pattern(options) }
@@ -234,7 +184,8 @@ fn main() -> u8 {
     }
   }
 
-  io.write_stdout(pattern_file.format(marked.fit, marked.shoulder_notch, options.places)) catch e {
+  output = pattern_file.format(found.marked.fit, found.marked.shoulder_notch, options.places)
+  io.write_stdout(output) catch e {
     return report_error(exit_output_lost, "the output is incomplete: {e}")
   }
 

@@ -19,6 +19,7 @@ pub type Refusal =
   | unlikely_unit(unit: Unit, meters: F64)
   | no_cutting_line(sheet: Sheet, near: Point)
   | too_few_places(places: Places, harm: Harm)
+  | rounded_sheet(places: Places, refusal: Refusal)
 
 // What rounding would do to a cap that fits.
 pub type Harm =
@@ -63,6 +64,7 @@ pub fn Refusal.message(self) -> Text {
       "no cutting line can keep an allowance of {sheet.allowance} {sheet.unit.symbol}: "
         + "near {place(near)} it would come too close to another part of the seam"
     :too_few_places(places, harm) => "with --places {places}, {harm.message()}"
+    :rounded_sheet(places, refusal) => "with --places {places}, {refusal.message()}"
   }
 }
 
