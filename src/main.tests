@@ -656,3 +656,31 @@ test "a notch is found on the printed cap, and is marked and labelled there" wit
     expect ["front", "back"].all(text => model.encloses(seam, svg_reader.label(svg, text)))
   })
 }
+
+test "a height counts if its rounded cap fits, whatever it measured before" with scenarios {
+  with_tool(() => {
+    expect compact(run_rounded(with_field(with_ease(19), shoulder_field)))
+      == `{"cap":[[0,0],[35,0],[55,23],[72,59],[92,102],[115,136],[165,136],[215,136],[240,104],`
+        + `[264,64],[284,30],[305,0],[340,0]],"front_notch":[63,42],"back_notch":[269,56],`
+        + `"shoulder_notch":[165,136],`
+        + `"cap_height":136,"armhole_length":443,"cap_length":462,"error":0}`
+    expect compact(run_rounded(with_ease(8)))
+      == `{"cap":[[0,0],[35,0],[55,21],[72,56],[92,96],[115,128],[165,128],[215,128],[240,99],`
+        + `[264,60],[284,28],[305,0],[340,0]],"front_notch":[64,41],"back_notch":[268,54],`
+        + `"cap_height":128,"armhole_length":443,"cap_length":451,"error":0}`
+    expect run_rounded(with_ease(26)) == refused(
+      "with --places 0, the rounded cap would miss the armhole plus ease by 0.601, "
+        + "which isn't safely within the tolerance"
+    )
+  })
+}
+
+test "that's so even if no allowed height fits before rounding" with scenarios {
+  with_tool(() => {
+    // At 136 the cap is 0.163 too long, but at 136.2 it rounds to one that's 0.019 too short.
+    pattern = with_ease(19).replace(`"min": 110`, `"min": 136`)
+    expect run_command("", input: pattern).stderr.contains("no allowed height fits")
+    expect run_rounded(pattern) == run_rounded(with_ease(19))
+    expect run_rounded(pattern).exit_code == 0
+  })
+}
