@@ -159,6 +159,19 @@ pub fn at_height(shape: Spline, wanted: F64) -> Spline {
   }
 }
 
+// Scales each point's distance from the line between the ends, and leaves the shape where it is.
+pub fn stretched_to(shape: Spline, wanted: F64) -> Spline {
+  start = shape.points[0]
+  line = shape.points[shape.points.size - 1] - start
+  factor = wanted / height(shape)
+  Spline {
+    points: shape.points.map(point => {
+      foot = start + line * (line.dot(point - start) / line.dot(line))
+      foot + (point - foot) * factor
+    }),
+  }
+}
+
 // Returns how far the point is from the nearest of the chords that join `corners`.
 pub fn distance(corners: [Point], point: Point) -> F64 {
   var least = (point - corners[0]).length()

@@ -3,6 +3,7 @@
 // Every curve here advances steadily in one direction, so none can cross itself. The model can then
 // tell from lengths alone whether an allowed height fits.
 import vectors { vec2 }
+import ./answer
 import ./decimals { Places }
 import ./fitting { Fit }
 import ./model
@@ -213,6 +214,10 @@ fn on_grid(point: Point, places: Places) -> Point {
   point.map(number => decimals.rounded(number, places))
 }
 
+fn curve_on_grid(curve: Spline, places: Places) -> Spline {
+  Spline { points: curve.points.map(point => on_grid(point, places)) }
+}
+
 // Returns how far the curve is inside the tolerance, the allowed heights and its notches' reach.
 fn room_left(request: Request, curve: Spline) -> F64 {
   (length, height) = (model.length(curve), model.height(curve))
@@ -229,12 +234,12 @@ test "a rounded cap keeps the rules, and is the plain rounding if that does" (
 ) {
   // The draft is rounded too, or nearly every one would be refused for its ends.
   drawn = Pattern { ..pattern, unit: :mm }.request()
-  draft = Spline { points: drawn.cap.points.map(point => on_grid(point, places)) }
+  draft = curve_on_grid(drawn.cap, places)
   request = Request { ..drawn, cap: draft }
   exact = fitting.fit(request) catch _ { return }
 
   (error, last_place) = (5e-5 * Unit.mm.size, F64(10).powi(-places))
-  plain = Spline { points: exact.cap.points.map(point => on_grid(point, places)) }
+  plain = curve_on_grid(exact.cap, places)
   is_plain_sound = room_left(request, plain) > error
     and (exact.front_notch - exact.back_notch).length() > 5 * last_place
   marked = rounding.round(request, exact, places) catch _ {
@@ -248,4 +253,46 @@ test "a rounded cap keeps the rules, and is the plain rounding if that does" (
   expect curve.start() == draft.start() and curve.end() == draft.end()
   expect room_left(request, curve) >= -error
   expect_figures_and_notches(request, marked.fit, error)
+}
+
+// At more places, rounding changes a length by less than the model can tell.
+type FewPlaces = Int where 0 <= it <= 2
+
+// How far the allowed heights go beyond a cap's.
+table Leeway | mm: F64 {
+  hair       | 0.003
+  little     | 0.3
+  plenty     | 20
+}
+
+test "if an allowed height rounds to a cap that keeps the rules, there's a cap" (
+  pattern: Pattern,
+  places: FewPlaces,
+  hundredths: Percent,
+  leeway: (Leeway, Leeway),
+) {
+  drawn = Pattern { ..pattern, unit: :mm }.request()
+  draft = curve_on_grid(drawn.cap, places)
+  height = F64(pattern.ideal) * Unit.mm.size + F64(hundredths) / 100
+
+  // The rest of the pattern is made to suit this cap, and little else.
+  curve = curve_on_grid(model.stretched_to(draft, height), places)
+  (armhole, length) = (total_length(drawn.armhole), model.length(curve))
+  error = 5e-5 * Unit.mm.size
+  request = Request {
+    armhole: drawn.armhole,
+    cap: draft,
+    ease: length - armhole,
+    tolerance: 2 * error,
+    cap_height: HeightRange {
+      min: min(height, model.height(curve)) - leeway.0.mm,
+      max: max(height, model.height(curve)) + leeway.1.mm,
+    },
+    notches: Notches { front: length / 4, back: length / 3 },
+  }
+
+  fitted = answer.work_out(request, places, none).marked.fit
+  expect fitted.cap == curve_on_grid(fitted.cap, places)
+  expect room_left(request, fitted.cap) >= -error
+  expect_figures_and_notches(request, fitted, error)
 }
