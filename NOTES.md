@@ -10,7 +10,8 @@ None.
 4. My notches meet when I sew: each is at its distance from its own underarm end, and all of the
    ease is between them.
 5. I never get a cap that crosses itself.
-6. If an allowed height fits, I get a cap. If I'm refused, I'm told the true reason and get no curve.
+6. If an allowed height fits, I get a cap, though with `--places` the search has the limit that
+   README.md gives. If I'm refused, I'm told the true reason and get no curve.
 7. Every point of my cutting line is the allowance away from the nearest point of the seam, within
    0.1 mm, and the line never crosses itself or the seam.
 8. The seam and the notches on my sheet are those of the printed cap, at true size and never
@@ -85,9 +86,12 @@ Decimal places:
 - The four figures are measured from the cap as it's printed, and then rounded. It's the curve
   that's held to the tolerance and the allowed heights, and not those rounded figures.
 - An underarm end that's drawn with more than N places is refused, since rounding would move it.
-- If the rounded cap breaks another rule, 41 evenly spaced heights across the tolerance are tried,
-  nearest first. One between them may be missed. A refusal describes the first cap.
+- Any allowed height counts if its rounded cap keeps the rules, so a pattern that's refused without
+  `--places` may get a cap with it. But a fault in the draft or the armhole is always refused.
+- Rounding makes a cap of many short segments jagged, which lengthens it, so it may come out lower.
+- The sheet has no say in the height. If it's refused, no other cap is tried.
 - Two notches may not round to the same point.
 - The sheet's marks start on the seam, at the notches as they are before they're rounded.
-- Every other refusal, even a sheet's, comes before one for rounding, and its figures ignore N.
+- A refusal describes the first cap. Every other one, even a sheet's, comes before one for rounding,
+  and its figures ignore N.
 - A traced cap of 10,000 segments takes no more than about five times as long as without `--places`.

@@ -1,6 +1,7 @@
 import vectors { vec2 }
 import ./model
 import ./pattern_file
+import ./request { Shoulder }
 import ./spline { Spline }
 
 const blouse: Str = embed "../examples/blouse.json"
@@ -21,8 +22,39 @@ fn every_rounding() -> List<Spline> {
 const roundings: List<Spline> = every_rounding()
 
 test "on the blouse at 0 places, no cap is missed" {
+  set_time_limit(120s)
   curve = roundings[each(0..roundings.size)]
   request = pattern_file.parse(blouse)
   ease = model.length(curve) - model.length(request.armhole[0]) - model.length(request.armhole[1])
   expect work_out(Request { ..request, ease, tolerance: 1e-4 }, 0, none).marked.fit.cap == curve
+}
+
+fn blouse_with(from: Str, to: Str) -> Request { pattern_file.parse(blouse.replace(from, to)) }
+
+test "a fit's refusal stands if no rounded cap keeps the rules" {
+  places = each(0, 6)
+  expect work_out(blouse_with(`"ease": 25`, `"ease": 55.5`), places, none) fails :too_short(_)
+  expect work_out(blouse_with("0.1", "1e-9"), places, none) fails :beyond_precision
+  expect work_out(
+    blouse_with("[35, 0], [58, 25]", "[135, 90], [-58, 90]"),
+    places,
+    none,
+  ) fails :armhole_crosses(_, _)
+}
+
+test "a rounded cap counts if its shoulder is between the notches, though the fit's isn't" {
+  // The armhole's front is 220, and takes all of the ease.
+  request = Request {
+    ..blouse_with(`"front": 80`, `"front": 215`),
+    ease: -6,
+    tolerance: 3,
+    shoulder: Shoulder { front_pieces: 1, front_share: 1 },
+  }
+
+  expect work_out(request, none, none) fails :shoulder_outside(:cap, _, _, _)
+  marked = work_out(request, 0, none).marked
+  expect marked.shoulder_notch is some(notch) and notch.x.round() > marked.fit.front_notch.x.round()
+  expect work_out(Request { ..request, tolerance: 0.5 }, 0, none) fails :shoulder_outside(
+    :cap, _, _, _,
+  )
 }

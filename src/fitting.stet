@@ -6,7 +6,7 @@ import ./arc_length { Length }
 import ./cap
 import ./crossing
 import ./refusal { Miss, Refusal, Seam }
-import ./request { Distance, Notches, Request }
+import ./request { Distance, HeightRange, Notches, Request }
 import ./search
 import ./spline { Point, Spline }
 
@@ -91,6 +91,9 @@ pub fn fit(request: Request) -> Fit {
     is_true_of_pattern(request, refusal)
       or is_true_of_cap(request, nearest_height(request, length_of_all(request.armhole)), refusal)
   }
+
+  // A cap is only blamed if nothing is wrong with the pattern as it's drawn.
+  claim if succeeds or (fails refusal and refusal.is_for_one_cap()) { is_sound(request) }
 
   // A sound pattern is never refused if the height that the search finds passes the checks.
   claim if is_sound(request)
@@ -282,9 +285,12 @@ fn fallback_height(request: Request, armhole: Length, fallback: Fallback) -> F64
 
 // Returns allowed heights that span all of those at which the cap is within `margin` of the armhole
 // plus ease. They may span a little more, since finding them closely is slow on a large cap.
-pub fn heights_within(request: Request, armhole: Length, margin: F64) -> (F64, F64) {
+pub fn heights_within(request: Request, armhole: Length, margin: F64) -> HeightRange {
   (target, aim) = (armhole.estimate() + request.ease, margin * share_of_tolerance)
-  (height_for(request, target - margin - aim, aim), height_for(request, target + margin + aim, aim))
+  HeightRange {
+    min: height_for(request, target - margin - aim, aim),
+    max: height_for(request, target + margin + aim, aim),
+  }
 }
 
 // Returns the allowed height at which the cap comes nearest to the target length, or within `aim`.

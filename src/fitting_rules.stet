@@ -37,9 +37,9 @@ pub spec fn has_true_notches(notches: Notches, fitted: Fit) -> Bool {
 }
 
 // Nothing is wrong with the pattern as it was drawn.
-spec fn is_sound(request: Request) -> Bool {
-  cap.width(request.cap) >= 1e-100
-    and cap.height(request.cap) > cap.width(request.cap) * 1e-9
+pub spec fn is_sound(request: Request) -> Bool {
+  not (cap.width(request.cap) < 1e-100)
+    and not (cap.height(request.cap) <= cap.width(request.cap) * 1e-9)
     and crossing.find(request.cap) is none
     and has_room(request.notches, length_of_all(request.armhole))
     and every piece in request.armhole { crossing.find(piece) is none }

@@ -35,6 +35,18 @@ pub type Seam = armhole | cap
 // How the cap measures at the end of the allowed range that comes nearest.
 pub data Miss { height: F64, length: F64, target: F64 }
 
+// Returns whether the reason is only known of the cap at one height, and as it is before rounding.
+pub fn Refusal.is_for_one_cap(self) -> Bool {
+  self is :too_short(_)
+    | :too_long(_)
+    | :too_close_to_call(_)
+    | :beyond_precision
+    | :too_far_from_origin(_)
+    | :fit_crosses(_, _)
+    | :notches_overlap(:cap, _, _)
+    | :shoulder_outside(:cap, _, _, _)
+}
+
 pub fn Refusal.message(self) -> Text {
   match self {
     :no_width => "the cap's underarm ends are at the same point, so the sleeve has no width"

@@ -1,11 +1,15 @@
 // Rounds a fitted cap's points. That moves the curve, so it has to pass a fit's checks again.
+part rounding_heights
+
+import math
 import ./arc_length { Length }
 import ./cap
 import ./crossing
 import ./decimals { Places }
 import ./fitting { Fit }
 import ./refusal { Harm, Refusal }
-import ./request { Request }
+import ./request { HeightRange, Request }
+import ./search
 import ./shoulder
 import ./spline { Point, Spline }
 
@@ -19,65 +23,75 @@ const noise_share = 1e-9
 const finest_rough_share = 1e-6
 const reported_share = 1e-8
 
-const steps_across_tolerance = 40
-
-// Measuring a cap closely takes as long as all the rest of a fit. So the other caps that get that
-// far may only have this many segments between them, though there's always one.
+// Checking a cap closely takes as long as all the rest of a fit. So the caps that get that far may
+// only have this many segments between them, counting the armhole's, though there's always one.
 const segments_to_check = 4000
 
 // Rounds the cap of `exact`, or if that would spoil it, the draft at a height that's found to
 // survive. The figures and notches are the rounded cap's, and are only rounded as they're written.
 pub fn round(request: Request, exact: Fit, places: Places) -> Marked {
-  // Rounding never costs a cap its fit, and never puts two notches on one point.
-  claim if succeeds {
-    keeps_rules(request, result.fit.cap) and has_notches_apart(result, places)
-  }
-
-  // The figures are measured from the cap that they come with.
-  claim if succeeds { has_own_figures(request, result.fit) }
-
-  // Each notch is walked to along that cap too, so the sheet's marks start on the seam.
-  claim if succeeds { has_own_notches(request, result) }
+  claim if succeeds { is_sound_rounding(request, result, places) }
 
   // What's rounded is the fit that was given, or the draft at another allowed height.
+  spec plain = rounded_curve(exact.cap, places)
   claim if succeeds {
-    identical(result.fit.cap, rounded_curve(exact.cap, places))
-      or is_rounded_draft(request, result.fit.cap, places)
+    identical(result.fit.cap, plain) or is_rounded_draft(request, result.fit.cap, places)
+  }
+
+  // If the fit survives rounding, it's the one that's used.
+  claim if checked(request, fitting.length_of_all(request.armhole), plain, places) succeeds {
+    succeeds and identical(result.fit.cap, plain)
   }
 
   // But for its notches, a cap is only refused if rounding it does break a rule.
   claim if fails refusal {
-    refusal is :too_few_places(_, harm)
-      and (harm is :notches_meet or breaks_rule(request, rounded_curve(exact.cap, places)))
+    refusal is :too_few_places(_, harm) and (harm is :notches_meet or breaks_rule(request, plain))
   }
 
   armhole = fitting.armhole_length(request.armhole)
   checked(request, armhole, rounded_curve(exact.cap, places), places) catch harm {
-    // The ends are the same at every height.
-    if harm is :moves_end(_) { fail Refusal.too_few_places(places, harm) }
-    at_another_height(request, armhole, exact.height, places)
-      else fail Refusal.too_few_places(places, harm)
+    at_another_height(request, armhole, places) else fail Refusal.too_few_places(places, harm)
   }
 }
 
-fn at_another_height(request: Request, armhole: Length, first: F64, places: Places) -> Marked? {
-  proved require identical(armhole, fitting.length_of_all(request.armhole))
+// Looks for a rounded cap that keeps the rules, though the first cap met with this `refusal`.
+pub fn round_despite(request: Request, refusal: Refusal, places: Places) -> Marked? {
   claim if result is some(marked) {
-    keeps_rules(request, marked.fit.cap)
-      and has_notches_apart(marked, places)
-      and has_own_figures(request, marked.fit)
-      and has_own_notches(request, marked)
+    refusal.is_for_one_cap()
+      and is_sound_rounding(request, marked, places)
       and is_rounded_draft(request, marked.fit.cap, places)
   }
 
-  var checks_left = max(segments_to_check / request.cap.segments().size, 1)
-  for height in other_heights(request, armhole, first) {
-    if checks_left == 0 { break }
+  if not refusal.is_for_one_cap() { return none }
 
-    curve = rounded_curve(cap.stretched(request.cap, height / cap.height(request.cap)), places)
-    if is_plainly_spoiled(request, armhole, curve) { continue }
+  // No two caps that fit have their shoulders farther apart than this.
+  leeway = 2 * request.tolerance
+  if refusal is :shoulder_outside(_, distance, front, back)
+      and not (front - leeway <= distance <= back + leeway) {
+    return none
+  }
 
-    checks_left -= 1
+  at_another_height(request, fitting.armhole_length(request.armhole), places)
+}
+
+fn at_another_height(request: Request, armhole: Length, places: Places) -> Marked? {
+  proved require identical(armhole, fitting.length_of_all(request.armhole))
+  claim if result is some(marked) {
+    is_sound_rounding(request, marked, places) and is_rounded_draft(request, marked.fit.cap, places)
+  }
+
+  // The ends are the same at every height.
+  check_ends(request, rounded_curve(request.cap, places)) catch _ { return none }
+
+  segment_count = request.cap.segments().size + request.armhole.sum(piece => piece.segments().size)
+  var tried = List<Spline>()
+  for height in heights_to_try(request, armhole, places) {
+    if tried.size >= max(segments_to_check / segment_count, 1) { break }
+
+    curve = rounded_draft(request, height, places)
+    if tried.has(curve) or is_plainly_spoiled(request, armhole, curve) { continue }
+
+    tried.push(curve)
     return checked(request, armhole, curve, places) catch _ { continue }
   }
 
@@ -111,28 +125,11 @@ fn longest(request: Request, armhole: Length) -> F64 {
   armhole.high + request.ease + request.tolerance
 }
 
-fn other_heights(request: Request, armhole: Length, first: F64) -> List<F64> {
-  (low, high) = fitting.heights_within(request, armhole, request.tolerance)
-  heights = List.filled_by(steps_across_tolerance + 1, step => {
-    low + (high - low) * F64(step) / F64(steps_across_tolerance)
-  })
-
-  heights
-    .sorted_by(height => (height - first).abs())
-    .filter(
-      height => height != first and request.cap_height.min <= height <= request.cap_height.max
-    )
-}
-
 // Accepts a rounded curve only if it keeps the rules, and then measures it and finds its notches.
 fn checked(request: Request, armhole: Length, curve: Spline, places: Places) -> Marked {
   proved require identical(armhole, fitting.length_of_all(request.armhole))
   claim if succeeds {
-    identical(result.fit.cap, curve)
-      and keeps_rules(request, curve)
-      and has_notches_apart(result, places)
-      and has_own_figures(request, result.fit)
-      and has_own_notches(request, result)
+    identical(result.fit.cap, curve) and is_sound_rounding(request, result, places)
   }
 
   claim if fails harm { harm is :notches_meet or breaks_rule(request, curve) }
@@ -158,9 +155,7 @@ fn check_cap(request: Request, armhole: Length, curve: Spline) -> Length {
 
   claim if fails { breaks_rule(request, curve) }
 
-  if curve.start() != request.cap.start() { fail Harm.moves_end(request.cap.start()) }
-  if curve.end() != request.cap.end() { fail Harm.moves_end(request.cap.end()) }
-
+  check_ends(request, curve)
   if is_plainly_off(request, armhole, curve) {
     rough = arc_length.measure(curve, within: longest(request, armhole) * reported_share)
     fail Harm.misses_length(rough.estimate() - armhole.estimate() - request.ease)
@@ -179,6 +174,11 @@ fn check_cap(request: Request, armhole: Length, curve: Spline) -> Length {
   length
 }
 
+fn check_ends(request: Request, curve: Spline) {
+  if curve.start() != request.cap.start() { fail Harm.moves_end(request.cap.start()) }
+  if curve.end() != request.cap.end() { fail Harm.moves_end(request.cap.end()) }
+}
+
 fn check_shape(request: Request, curve: Spline, length: Length) {
   (height, range) = (cap.height(curve), request.cap_height)
   noise = length.high * noise_share
@@ -188,12 +188,25 @@ fn check_shape(request: Request, curve: Spline, length: Length) {
   if crossing.find(curve) is some(near) { fail Harm.crosses(near) }
 }
 
+fn rounded_draft(request: Request, height: F64, places: Places) -> Spline {
+  rounded_curve(cap.stretched(request.cap, height / cap.height(request.cap)), places)
+}
+
 fn rounded_curve(curve: Spline, places: Places) -> Spline {
   Spline { points: curve.points.map(point => rounded_point(point, places)) }
 }
 
 fn rounded_point(point: Point, places: Places) -> Point {
   point.map(number => decimals.rounded(number, places))
+}
+
+// Rounding hasn't cost the cap its fit, or put two notches on one point. The figures and the
+// notches are found on the cap that they come with, so the sheet's marks start on the seam.
+spec fn is_sound_rounding(request: Request, marked: Marked, places: Places) -> Bool {
+  keeps_rules(request, marked.fit.cap)
+    and has_notches_apart(marked, places)
+    and has_own_figures(request, marked.fit)
+    and has_own_notches(request, marked)
 }
 
 spec fn keeps_rules(request: Request, curve: Spline) -> Bool {

@@ -105,6 +105,21 @@ test "if the first cap can't be rounded, the nearest that can is used" {
   expect fit_and_round(lowered, 0).fit.cap == tent(88)
 }
 
+test "a height far across the tolerance is found, however many roundings are nearer" {
+  // The cap is 300 long at a height of 90, and only has room for these notches above 93.3.
+  long = model.polyline([(0, 0), (310, 0)])
+  request = Request {
+    ..as_drawn(tent(90)),
+    armhole: [long],
+    ease: -10,
+    cap_height: HeightRange { min: 80, max: 100 },
+    notches: Notches { front: 152, back: 152 },
+  }
+
+  fit = fit_and_round(request, 4).fit
+  expect 304 < fit.cap_length < 305 and (fit.front_notch - fit.back_notch).length() > 1e-4
+}
+
 test "if no other cap can be rounded either, the refusal describes the first" {
   cap_height = HeightRange { min: 89.3, max: 100 }
   request = Request { ..as_drawn(tent(89)), cap_height, tolerance: 1 }

@@ -134,6 +134,12 @@ for field, points, distance in ("front_notch", printed, 80), ("back_notch", prin
     walked = length(points[: at + 1], steps=16) + abs(notch - points[at])
     assert abs(walked - distance) <= 1e-6, walked
 
-refused = run(fine_bell, 450, "--places", "4")
+# So it only fits at four places if it may be lower.
+lower = json.loads(run(fine_bell, 450, "--places", "4").stdout)
+error = length([complex(x, y) for x, y in lower["cap"]], steps=16) - 450 - ease
+assert abs(error) <= tolerance and abs(lower["error"] - error) <= 1e-4, error
+
+no_lower = {"min": in_full["cap_height"] - 0.01, "max": 1000}
+refused = run(fine_bell, 450, "--places", "4", cap_height=no_lower)
 assert (refused.returncode, refused.stdout) == (1, ""), refused.returncode
 assert "the rounded cap would miss the armhole plus ease" in refused.stderr, refused.stderr
