@@ -36,7 +36,7 @@ def traced(segment_count):
 
 
 def seconds(pattern, *options):
-    """Returns the processor time for a cap or a refusal, which other work hardly changes."""
+    """Returns the processor time for a cap or a refusal."""
     before = os.times().children_user
     command = [os.environ["PROGRAM"], *options]
     ended = subprocess.run(command, input=json.dumps(pattern).encode(), capture_output=True, timeout=120)
@@ -48,6 +48,11 @@ def check(pattern, counts_of_places):
     plain = seconds(pattern)
     for places in counts_of_places:
         rounded = seconds(pattern, "--places", str(places))
+
+        # A shared machine's speed drifts by half, so a miss is timed once more, side by side.
+        if rounded > 5 * plain:
+            plain, rounded = seconds(pattern), seconds(pattern, "--places", str(places))
+
         print(f"--places {places}: {rounded:.1f} s, and {plain:.1f} s without", flush=True)
         assert rounded <= 5 * plain
 
@@ -55,7 +60,7 @@ def check(pattern, counts_of_places):
 def check_variants(pattern, counts_of_places):
     check(pattern, counts_of_places)
 
-    # These are refused for their length, and for notches that round to one point at any height.
+    # One is too short as it's drawn, and the other has two notches that round to one point.
     check({**pattern, "ease": 90}, counts_of_places)
     armhole = [[[0, 0], [0, 0], [size, 0], [size, 0]] for size in (80.000001, 362)]
     shoulder = {"front_pieces": 1, "front_share": 0}
