@@ -1,4 +1,6 @@
 # Reviews
+Bugs 1 to 5 below are fixed. So are the gaps about the four figures, the printed `cap_height`, a
+notch's two units and a slow refusal. Bug 6 and the other points for the owner are still open.
 
 ## 2027-01-07, at 521facb
 I ran the built program against a separate model of lengths, heights, notches and the sheet. That
