@@ -2,14 +2,17 @@ import vectors { vec2 }
 import ./model
 import ./pattern_file
 import ./request { Shoulder }
+import ./samples { Sample, blouse }
 import ./spline { Spline }
 
-const blouse: Str = embed "../examples/blouse.json"
+fn parsed(pattern: Sample) -> Request {
+  pattern_file.parse(pattern.json) catch _ { panic("the sample isn't a pattern") }
+}
 
 // The draft is 120 high, and no two of its points' roundings change within 0.01 of each other
 // unless they change together.
 fn every_rounding() -> List<Spline> {
-  draft = (pattern_file.parse(blouse) catch _ { panic("the example is a pattern") }).cap
+  draft = parsed(blouse).cap
   var curves = List.filled_by(5000, step => {
     height = 110.003 + F64(step) / 100
     Spline { points: draft.points.map(point => vec2(point.x, (point.y * height / 120).round())) }
@@ -24,28 +27,24 @@ const roundings: List<Spline> = every_rounding()
 test "on the blouse at 0 places, no cap is missed" {
   set_time_limit(120s)
   curve = roundings[each(0..roundings.size)]
-  request = pattern_file.parse(blouse)
+  request = parsed(blouse)
   ease = model.length(curve) - model.length(request.armhole[0]) - model.length(request.armhole[1])
   expect work_out(Request { ..request, ease, tolerance: 1e-4 }, 0, none).marked.fit.cap == curve
 }
 
-fn blouse_with(from: Str, to: Str) -> Request { pattern_file.parse(blouse.replace(from, to)) }
-
 test "a fit's refusal stands if no rounded cap keeps the rules" {
   places = each(0, 6)
-  expect work_out(blouse_with(`"ease": 25`, `"ease": 55.5`), places, none) fails :too_short(_)
-  expect work_out(blouse_with("0.1", "1e-9"), places, none) fails :beyond_precision
-  expect work_out(
-    blouse_with("[35, 0], [58, 25]", "[135, 90], [-58, 90]"),
-    places,
-    none,
-  ) fails :armhole_crosses(_, _)
+  expect work_out(parsed(blouse.set("ease", 55.5)), places, none) fails :too_short(_)
+  expect work_out(parsed(blouse.set("tolerance", 1e-9)), places, none) fails :beyond_precision
+
+  looped = blouse.set("armhole.0.1", [135, 90]).set("armhole.0.2", [-58, 90])
+  expect work_out(parsed(looped), places, none) fails :armhole_crosses(_, _)
 }
 
 test "a rounded cap counts if its shoulder is between the notches, though the fit's isn't" {
   // The armhole's front is 220, and takes all of the ease.
   request = Request {
-    ..blouse_with(`"front": 80`, `"front": 215`),
+    ..parsed(blouse.set("notches.front", 215)),
     ease: -6,
     tolerance: 3,
     shoulder: Shoulder { front_pieces: 1, front_share: 1 },
