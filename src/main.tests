@@ -16,6 +16,35 @@ fn with_tool(scene: fn()) {
 // The pattern goes to standard input.
 fn run(pattern: Sample, args: Str = "") -> CommandResult { run_command(args, input: pattern.json) }
 
+// Spells out a whole result, so that every byte of it is compared. A point is given as "x,y".
+fn printed(
+  cap: Str,
+  front_notch: Str,
+  back_notch: Str,
+  shoulder_notch: Str? = none,
+  cap_height: F64,
+  armhole_length: F64,
+  cap_length: F64,
+  error: F64,
+) -> CommandResult {
+  var fields: List<Text> = [
+    "\"cap\": [\n    {cap.words().map(point => pair(point)).join(",\n    ")}\n  ]",
+    "\"front_notch\": {pair(front_notch)}",
+    "\"back_notch\": {pair(back_notch)}",
+  ]
+  if shoulder_notch is some(notch) { fields.push("\"shoulder_notch\": {pair(notch)}") }
+  fields += [
+    "\"cap_height\": {cap_height}",
+    "\"armhole_length\": {armhole_length}",
+    "\"cap_length\": {cap_length}",
+    "\"error\": {error}",
+  ]
+
+  CommandResult { stdout: "\{\n  {fields.join(",\n  ")}\n\}\n" }
+}
+
+fn pair(point: Str) -> Text { "[{point.replace(",", ", ")}]" }
+
 fn refused(why: Str) -> CommandResult {
   CommandResult { exit_code: 1, stderr: "fit-cap: refused: {why}\n" }
 }
@@ -296,160 +325,76 @@ test "a crash or a failing disk leaves the old sheet or the new one" with scenar
 test "--places rounds the points, the notches and the figures" with scenarios {
   with_tool(() => {
     write_file("pattern.json", blouse.set("ease", 22).with_shoulder(0.4).json)
-    stdout = """
-      \{
-        "cap": [
-          [0, 0],
-          [35, 0],
-          [55, 23],
-          [72, 59.79],
-          [92, 103.48],
-          [115, 137.98],
-          [165, 137.98],
-          [215, 137.98],
-          [240, 105.78],
-          [264, 64.39],
-          [284, 29.9],
-          [305, 0],
-          [340, 0]
-        ],
-        "front_notch": [63, 42.24],
-        "back_notch": [268.93, 56.04],
-        "shoulder_notch": [164.24, 137.98],
-        "cap_height": 137.98,
-        "armhole_length": 442.67,
-        "cap_length": 464.68,
-        "error": 0.01
-      \}
-
-      """
-    expect run_command("--places 2 pattern.json") == CommandResult { stdout }
+    expect run_command("--places 2 pattern.json") == printed(
+      cap: "0,0 35,0 55,23 72,59.79 92,103.48 115,137.98 165,137.98 215,137.98 240,105.78 "
+        + "264,64.39 284,29.9 305,0 340,0",
+      front_notch: "63,42.24",
+      back_notch: "268.93,56.04",
+      shoulder_notch: "164.24,137.98",
+      cap_height: 137.98,
+      armhole_length: 442.67,
+      cap_length: 464.68,
+      error: 0.01,
+    )
   })
 }
 
 test "--places works on standard input" with scenarios {
   with_tool(() => {
-    stdout = """
-      \{
-        "cap": [
-          [0, 0],
-          [35, 0],
-          [55, 22.8],
-          [72, 59.2],
-          [92, 102.4],
-          [115, 136.6],
-          [165, 136.6],
-          [215, 136.6],
-          [240, 104.7],
-          [264, 63.7],
-          [284, 29.6],
-          [305, 0],
-          [340, 0]
-        ],
-        "front_notch": [63.1, 42.1],
-        "back_notch": [268.7, 55.8],
-        "cap_height": 136.6,
-        "armhole_length": 442.7,
-        "cap_length": 462.7,
-        "error": 0
-      \}
-
-      """
-    expect run(blouse.set("ease", 20), "--places 1") == CommandResult { stdout }
+    expect run(blouse.set("ease", 20), "--places 1") == printed(
+      cap: "0,0 35,0 55,22.8 72,59.2 92,102.4 115,136.6 165,136.6 215,136.6 240,104.7 264,63.7 "
+        + "284,29.6 305,0 340,0",
+      front_notch: "63.1,42.1",
+      back_notch: "268.7,55.8",
+      cap_height: 136.6,
+      armhole_length: 442.7,
+      cap_length: 462.7,
+      error: 0,
+    )
   })
 }
 
 test "a rounded error keeps its sign" with scenarios {
   with_tool(() => {
-    stdout = """
-      \{
-        "cap": [
-          [0, 0],
-          [35, 0],
-          [55, 23.3403],
-          [72, 60.6847],
-          [92, 105.0311],
-          [115, 140.0415],
-          [165, 140.0415],
-          [215, 140.0415],
-          [240, 107.3652],
-          [264, 65.3527],
-          [284, 30.3423],
-          [305, 0],
-          [340, 0]
-        ],
-        "front_notch": [62.7877, 42.5075],
-        "back_notch": [269.2286, 56.3759],
-        "shoulder_notch": [163.9152, 140.036],
-        "cap_height": 140.0415,
-        "armhole_length": 442.6666,
-        "cap_length": 467.6619,
-        "error": -0.0047
-      \}
-
-      """
-    expect run(blouse.with_shoulder(0.4), "--places 4") == CommandResult { stdout }
+    expect run(blouse.with_shoulder(0.4), "--places 4") == printed(
+      cap: "0,0 35,0 55,23.3403 72,60.6847 92,105.0311 115,140.0415 165,140.0415 215,140.0415 "
+        + "240,107.3652 264,65.3527 284,30.3423 305,0 340,0",
+      front_notch: "62.7877,42.5075",
+      back_notch: "269.2286,56.3759",
+      shoulder_notch: "163.9152,140.036",
+      cap_height: 140.0415,
+      armhole_length: 442.6666,
+      cap_length: 467.6619,
+      error: -0.0047,
+    )
   })
 }
 
 test "a point that's on a tie goes away from zero" with scenarios {
   with_tool(() => {
-    stdout = """
-      \{
-        "cap": [
-          [-36, 0],
-          [-28, 6],
-          [-20, 12],
-          [-12, 18],
-          [-0.13, 18],
-          [0.13, 18],
-          [12, 18],
-          [20, 12],
-          [28, 6],
-          [36, 0]
-        ],
-        "front_notch": [-30.4, 4.2],
-        "back_notch": [28.8, 5.4],
-        "cap_height": 18,
-        "armhole_length": 80,
-        "cap_length": 84,
-        "error": 0
-      \}
-
-      """
-    expect run(flat_top, "--places 2") == CommandResult { stdout }
+    expect run(flat_top, "--places 2") == printed(
+      cap: "-36,0 -28,6 -20,12 -12,18 -0.13,18 0.13,18 12,18 20,12 28,6 36,0",
+      front_notch: "-30.4,4.2",
+      back_notch: "28.8,5.4",
+      cap_height: 18,
+      armhole_length: 80,
+      cap_length: 84,
+      error: 0,
+    )
   })
 }
 
 test "--places 0 gives whole numbers" with scenarios {
   with_tool(() => {
-    stdout = """
-      \{
-        "cap": [
-          [0, 0],
-          [8, -6],
-          [16, -12],
-          [24, -18],
-          [28, -15],
-          [32, -12],
-          [36, -9],
-          [40, -12],
-          [44, -15],
-          [48, -18],
-          [56, -12],
-          [64, -6],
-          [72, 0]
-        ],
-        "front_notch": [8, -6],
-        "back_notch": [60, -9],
-        "cap_height": 18,
-        "armhole_length": 87,
-        "cap_length": 90,
-        "error": 0
-      \}
-
-      """
-    expect run(twin_peaks, "--places 0") == CommandResult { stdout }
+    expect run(twin_peaks, "--places 0") == printed(
+      cap: "0,0 8,-6 16,-12 24,-18 28,-15 32,-12 36,-9 40,-12 44,-15 48,-18 56,-12 64,-6 72,0",
+      front_notch: "8,-6",
+      back_notch: "60,-9",
+      cap_height: 18,
+      armhole_length: 87,
+      cap_length: 90,
+      error: 0,
+    )
   })
 }
 
@@ -540,37 +485,47 @@ test "a sheet is refused if only the rounded cap has no cutting line" with scena
   })
 }
 
-// Returns what's printed for a fit, with no whitespace.
-fn compact(ended: CommandResult) -> Text {
-  expect ended.exit_code == 0 and ended.stderr == ""
-  ended.stdout.words().list().join("")
-}
-
 test "the length and the error are those of the printed cap" with scenarios {
   with_tool(() => {
-    expect compact(run(blouse.set("ease", 27).set("tolerance", 1), "--places 0"))
-      == `{"cap":[[0,0],[35,0],[55,24],[72,61],[92,106],[115,141],[165,141],[215,141],[240,108],`
-        + `[264,66],[284,31],[305,0],[340,0]],"front_notch":[63,43],"back_notch":[269,57],`
-        + `"cap_height":141,"armhole_length":443,"cap_length":469,"error":-1}`
+    expect run(blouse.set("ease", 27).set("tolerance", 1), "--places 0") == printed(
+      cap: "0,0 35,0 55,24 72,61 92,106 115,141 165,141 215,141 240,108 264,66 284,31 305,0 "
+        + "340,0",
+      front_notch: "63,43",
+      back_notch: "269,57",
+      cap_height: 141,
+      armhole_length: 443,
+      cap_length: 469,
+      error: -1,
+    )
   })
 }
 
 test "the height is that of the printed cap" with scenarios {
   with_tool(() => {
-    expect compact(run(leaning_crown, "--places 0"))
-      == `{"cap":[[0,0],[70,0],[70,140],[170,141],[270,143],[270,0],[340,0]],`
-        + `"front_notch":[60,47],"back_notch":[273,60],`
-        + `"cap_height":141,"armhole_length":443,"cap_length":466,"error":-1}`
+    expect run(leaning_crown, "--places 0") == printed(
+      cap: "0,0 70,0 70,140 170,141 270,143 270,0 340,0",
+      front_notch: "60,47",
+      back_notch: "273,60",
+      cap_height: 141,
+      armhole_length: 443,
+      cap_length: 466,
+      error: -1,
+    )
   })
 }
 
 test "a notch is found on the printed cap, and is marked and labelled there" with scenarios {
   with_tool(() => {
     ended = run(blouse_in_cm.with_sheet("cm", 0.6), "--places 0 --svg cap.svg")
-    expect compact(ended)
-      == `{"cap":[[0,0],[4,0],[6,2],[7,6],[9,10],[12,13],[17,13],[22,13],[24,10],`
-        + `[26,6],[28,3],[31,0],[34,0]],"front_notch":[6,4],"back_notch":[26,5],`
-        + `"cap_height":13,"armhole_length":44,"cap_length":46,"error":0}`
+    expect ended == printed(
+      cap: "0,0 4,0 6,2 7,6 9,10 12,13 17,13 22,13 24,10 26,6 28,3 31,0 34,0",
+      front_notch: "6,4",
+      back_notch: "26,5",
+      cap_height: 13,
+      armhole_length: 44,
+      cap_length: 46,
+      error: 0,
+    )
 
     svg = read_file("cap.svg") else panic("it wasn't saved")
     seam = Spline { points: svg_reader.path(svg, "seam") }
@@ -583,15 +538,26 @@ test "a notch is found on the printed cap, and is marked and labelled there" wit
 
 test "a height counts if its rounded cap fits, whatever it measured before" with scenarios {
   with_tool(() => {
-    expect compact(run(blouse.set("ease", 19).with_shoulder(0.4), "--places 0"))
-      == `{"cap":[[0,0],[35,0],[55,23],[72,59],[92,102],[115,136],[165,136],[215,136],[240,104],`
-        + `[264,64],[284,30],[305,0],[340,0]],"front_notch":[63,42],"back_notch":[269,56],`
-        + `"shoulder_notch":[165,136],`
-        + `"cap_height":136,"armhole_length":443,"cap_length":462,"error":0}`
-    expect compact(run(blouse.set("ease", 8), "--places 0"))
-      == `{"cap":[[0,0],[35,0],[55,21],[72,56],[92,96],[115,128],[165,128],[215,128],[240,99],`
-        + `[264,60],[284,28],[305,0],[340,0]],"front_notch":[64,41],"back_notch":[268,54],`
-        + `"cap_height":128,"armhole_length":443,"cap_length":451,"error":0}`
+    expect run(blouse.set("ease", 19).with_shoulder(0.4), "--places 0") == printed(
+      cap: "0,0 35,0 55,23 72,59 92,102 115,136 165,136 215,136 240,104 264,64 284,30 305,0 "
+        + "340,0",
+      front_notch: "63,42",
+      back_notch: "269,56",
+      shoulder_notch: "165,136",
+      cap_height: 136,
+      armhole_length: 443,
+      cap_length: 462,
+      error: 0,
+    )
+    expect run(blouse.set("ease", 8), "--places 0") == printed(
+      cap: "0,0 35,0 55,21 72,56 92,96 115,128 165,128 215,128 240,99 264,60 284,28 305,0 340,0",
+      front_notch: "64,41",
+      back_notch: "268,54",
+      cap_height: 128,
+      armhole_length: 443,
+      cap_length: 451,
+      error: 0,
+    )
     expect run(blouse.set("ease", 26), "--places 0") == refused(
       "with --places 0, the rounded cap would miss the armhole plus ease by 0.601, "
         + "which isn't safely within the tolerance"
