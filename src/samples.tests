@@ -35,6 +35,20 @@ fn to_tree(text: Str) -> json.Tree { json.parse(text).tree() }
 const blouse_file: Str = embed "../examples/blouse.json"
 pub const blouse = Sample { json: blouse_file }
 
+// The armhole is 280 long. The cap is two straight sides, which measure 300 at a height of 90.
+pub const tent = Sample {
+  json: """
+    \{
+      "armhole": [[[0, 0], [0, 0], [130, 0], [130, 0]], [[0, 0], [0, 0], [150, 0], [150, 0]]],
+      "cap": [[0, 0], [0, 0], [120, 20], [120, 20], [120, 20], [240, 0], [240, 0]],
+      "ease": 20,
+      "tolerance": 0.0001,
+      "cap_height": \{"min": 50, "max": 160\},
+      "notches": \{"front": 50, "back": 75\}
+    \}
+    """,
+}
+
 pub const twin_peaks = Sample {
   json: """
     \{

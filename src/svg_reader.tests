@@ -1,6 +1,6 @@
 // Reads a sheet back from its text, in millimeters and with y pointing up as it does on the paper.
 import vectors { vec2 }
-import ./spline { Point }
+import ./spline { Point, Spline }
 
 // Returns the first tag that contains `key`, with any text that follows it.
 pub fn tag(svg: Str, key: Str) -> Text {
@@ -22,6 +22,8 @@ pub fn path(svg: Str, id: Str) -> List<Point> {
     some(point(x, try y))
   })
 }
+
+pub fn seam(svg: Str) -> Spline { Spline { points: path(svg, "seam") } }
 
 pub fn line(svg: Str, id: Str) -> [Point; 2] {
   found = tag(svg, "id=\"{id}\"")
