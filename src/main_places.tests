@@ -3,7 +3,7 @@ import vectors { vec2 }
 import server/scenarios { read_file, run_command, write_file }
 import ./command { printed, refused, run, saved_sheet, with_tool }
 import ./model
-import ./samples { blouse, blouse_in_cm, flat_top, leaning_crown, twin_peaks }
+import ./samples { blouse, blouse_in_cm, flat_top, leaning_crown, tent, twin_peaks }
 import ./svg_reader
 
 // The rounded result
@@ -49,6 +49,22 @@ test "--places 0 gives whole numbers" with scenarios {
       cap_height: 18,
       armhole_length: 87,
       cap_length: 90,
+      error: 0,
+    )
+  })
+}
+
+test "a cap that's drawn at an angle is rounded where it lies" with scenarios {
+  with_tool(() => {
+    slanted = [[0, 0], [0, 0], [56, 108], [56, 108], [56, 108], [144, 192], [144, 192]]
+    expect run(tent.set("cap", slanted).with_shoulder(0.25), "--places 3 -") == printed(
+      cap: "0,0 0,0 0,150 0,150 0,150 144,192 144,192",
+      front_notch: "0,50",
+      back_notch: "72,171",
+      shoulder_notch: "0,135",
+      cap_height: 90,
+      armhole_length: 280,
+      cap_length: 300,
       error: 0,
     )
   })
@@ -115,6 +131,21 @@ test "with --places, the height is that of the printed cap" with scenarios {
 
 // Trying other heights
 
+test "a cap that's lengthened to make room for its notches is rounded" with scenarios {
+  with_tool(() => {
+    notched = tent.set("notches.front", 130).set("notches.back", 135.3)
+    expect run(notched.set("ease", -15).set("tolerance", 1), "--places 3") == printed(
+      cap: "0,0 0,0 120,56.768 120,56.768 120,56.768 240,0 240,0",
+      front_notch: "117.514,55.592",
+      back_notch: "117.695,55.678",
+      cap_height: 56.768,
+      armhole_length: 280,
+      cap_length: 265.5,
+      error: 0.5,
+    )
+  })
+}
+
 test "a height counts if its rounded cap fits, whatever it measured before" with scenarios {
   with_tool(() => {
     expect run(blouse.set("ease", 19).with_shoulder(0.4), "--places 0") == printed(
@@ -150,11 +181,45 @@ test "--places finds a cap even if no allowed height fits before rounding" with 
     pattern = blouse.set("ease", 19).set("cap_height.min", 136)
     expect run(pattern).stderr.contains("no allowed height fits")
     expect run(pattern, "--places 0") == run(blouse.set("ease", 19), "--places 0")
-    expect run(pattern, "--places 0").exit_code == 0
+    expect run(pattern, "--places 0") == printed(
+      cap: "0,0 35,0 55,23 72,59 92,102 115,136 165,136 215,136 240,104 264,64 284,30 305,0 "
+        + "340,0",
+      front_notch: "63,42",
+      back_notch: "269,56",
+      cap_height: 136,
+      armhole_length: 443,
+      cap_length: 462,
+      error: 0,
+    )
+  })
+}
+
+test "--places finds a cap even if the fit's shoulder isn't between its notches" with scenarios {
+  with_tool(() => {
+    tight = blouse.set("ease", -6).set("tolerance", 1.7).set("notches.front", 215)
+    expect run(tight.with_shoulder(1)).stderr.contains("isn't between the notches")
+    expect run(tight.with_shoulder(1), "--places 0") == printed(
+      cap: "0,0 35,0 55,20 72,52 92,90 115,119 165,119 215,119 240,92 264,56 284,26 305,0 340,0",
+      front_notch: "164,119",
+      back_notch: "266,53",
+      shoulder_notch: "165,119",
+      cap_height: 119,
+      armhole_length: 443,
+      cap_length: 438,
+      error: 2,
+    )
   })
 }
 
 // Refusals and bad input
+
+test "--places doesn't get around a draft that crosses itself" with scenarios {
+  with_tool(() => {
+    looped = tent.set("cap", [[0, 0], [400, 200], [-200, 200], [200, 0]])
+    expect run(looped, "--places 2")
+      == refused("the draft cap crosses or touches itself near (100, 60)")
+  })
+}
 
 test "a refusal's words don't change with --places" with scenarios {
   with_tool(() => {
@@ -167,6 +232,8 @@ test "a cap that rounding would spoil is refused, with the reason" with scenario
   with_tool(() => {
     expect run(blouse.set("cap.12", [340.25, 0]), "--places 0")
       == refused("with --places 0, rounding would move the underarm end at (340.25, 0)")
+    expect run(blouse.set("cap.12", [340.25, 0]), "--places 1")
+      == refused("with --places 1, rounding would move the underarm end at (340.25, 0)")
     expect run(blouse.set("tolerance", 0.001), "--places 0") == refused(
       "with --places 0, the rounded cap would miss the armhole plus ease by 0.0197, "
         + "which isn't safely within the tolerance"
@@ -177,6 +244,11 @@ test "a cap that rounding would spoil is refused, with the reason" with scenario
       == refused("with --places 0, the rounded cap would be 0.25 above the greatest allowed height")
     expect run(loose.at_fixed_height(18.25), "--places 0")
       == refused("with --places 0, the rounded cap would be 0.25 below the least allowed height")
+
+    half = [[0, 0], [0, 0], [150, 0], [150, 0]]
+    no_ease = tent.set("armhole", [half, half]).set("ease", 0).at_fixed_height(90)
+    expect run(no_ease.set("notches.back", 249.8), "--places 0")
+      == refused("with --places 0, rounding would leave no seam between two of the notches")
   })
 }
 

@@ -117,6 +117,14 @@ test "the sheet is never saved over the pattern" with scenarios {
   })
 }
 
+test "bad input is blamed on itself, even if --svg names its file" with scenarios {
+  with_tool(() => {
+    write_file("pattern.json", blouse.set("cap_height.min", 170).json)
+    expect run_command("--svg pattern.json pattern.json")
+      == bad_input("\"cap_height\": min is above max")
+  })
+}
+
 test "the sheet isn't saved over a pattern that came from standard input" with scenarios {
   with_tool(() => {
     pattern = blouse.with_sheet("mm", 10)

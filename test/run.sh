@@ -57,6 +57,12 @@ for unwritable in missing/cap.svg folder tent.json/cap.svg pipe; do
   test ! -s out
 done
 
+# A pipe that the pattern came through is the pattern's own file too.
+timeout 60 cp sheet.json pipe &
+expect_exit 2 "$PROGRAM" --svg pipe pipe
+expect_text err "--svg names the pattern's own file"
+wait
+
 expect_exit 2 "$PROGRAM" missing
 expect_text err 'no such file or folder'
 
