@@ -1,8 +1,9 @@
 import vectors { vec2 }
 import ./crossing
 import ./model { Scribble, curve }
+import ./samples { tent_cap }
 
-// Has the model judge the line by the first rule, and returns it.
+// Has the model judge whether the line keeps the allowance, and returns it.
 fn judged(seam: Spline, allowance: F64) -> List<Point> {
   line = trace(seam, allowance).points
   expect model.keeps_allowance(line, seam, allowance)
@@ -17,7 +18,7 @@ fn has_corners(line: [Point], corners: [(F64, F64)]) -> Bool {
 fn passes(line: [Point], x: F64, y: F64) -> Bool { model.distance(line, vec2(x, y)) < 0.003 }
 
 test "the line starts and ends square to the seam, and rounds an outward corner" {
-  tent = model.polyline([(0, 0), (120, 90), (240, 0)])
+  tent = tent_cap(90)
   line = if each(true, false) { judged(tent, 10) } else { judged(tent.reversed(), 10).reversed() }
   expect has_corners([line[0], line[line.size - 1]], [(-6, 8), (246, 8)])
   expect passes(line, 120, 100)
@@ -79,7 +80,7 @@ test "the check sees a line that crosses the seam, however small the allowance i
 
 type Allowance = Int where 1 <= it <= 30
 
-test "any line that's traced keeps the first rule" (scribble: Scribble, allowance: Allowance) {
+test "any line that's traced keeps the allowance" (scribble: Scribble, allowance: Allowance) {
   seam = Spline { points: scribble.curve().points.map(point => point * 5) }
   if seam.start() == seam.end() or crossing.find(seam) is not none { return }
 

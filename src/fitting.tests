@@ -1,60 +1,51 @@
 import vectors { vec2 }
-import ./model { Scribble, curve }
+import ./expectations { expect_rules, is_at }
+import ./model { Scribble, curve, straight }
 import ./request { HeightRange }
-
-fn line(length: F64) -> Spline { curve([(0, 0), (0, 0), (length, 0), (length, 0)]) }
-
-// The cap is two straight sides on a base of 240. So it measures 260 at a height of 50, 300 at 90,
-// and 400 at 160.
-fn tent() -> Request {
-  Request {
-    armhole: [line(130), line(150)],
-    cap: curve([(0, 0), (0, 0), (120, 20), (120, 20), (120, 20), (240, 0), (240, 0)]),
-    ease: 20,
-    tolerance: 1e-6,
-    cap_height: HeightRange { min: 50, max: 160 },
-    notches: Notches { front: 50, back: 75 },
-  }
-}
+import ./samples { tent }
 
 test "finds the height that Pythagoras gives" {
-  fitted = fit(tent())
+  fitted = fit(tent.request())
   expect fitted.height.is_near(90, 1e-6) and fitted.cap.points[3].y.is_near(90, 1e-6)
   expect fitted.armhole_length.is_near(280, 1e-9) and fitted.cap_length.is_near(300, 1e-6)
 }
 
 test "the ease may be zero or negative" {
   ease = each(0.0, -15.0)
-  expect fit(Request { ..tent(), ease }).cap_length.is_near(280 + ease, 1e-6)
+  expect fit(Request { ..tent.request(), ease }).cap_length.is_near(280 + ease, 1e-6)
 }
 
 test "an end of the range will do if it's just within the tolerance" {
-  short = fit(Request { ..tent(), ease: 120.499999, tolerance: 0.5 })
+  short = fit(Request { ..tent.request(), ease: 120.499999, tolerance: 0.5 })
   expect short.height == 160 and short.error.is_near(-0.499999, 1e-9)
 
-  long = fit(Request { ..tent(), ease: -20.499999, tolerance: 0.5 })
+  long = fit(Request { ..tent.request(), ease: -20.499999, tolerance: 0.5 })
   expect long.height == 50 and long.error.is_near(0.499999, 1e-9)
 }
 
 test "an end of the range is refused if it's just outside the tolerance" {
-  expect fit(Request { ..tent(), ease: 120.500001, tolerance: 0.5 }) fails :too_short(_)
-  expect fit(Request { ..tent(), ease: -20.500001, tolerance: 0.5 }) fails :too_long(_)
+  expect fit(Request { ..tent.request(), ease: 120.500001, tolerance: 0.5 }) fails :too_short(_)
+  expect fit(Request { ..tent.request(), ease: -20.500001, tolerance: 0.5 }) fails :too_long(_)
 }
 
 test "a cap that's off by exactly the tolerance isn't blamed on a fine tolerance" {
   ease = each(120.5, -20.5)
-  expect fit(Request { ..tent(), ease, tolerance: 0.5 }) fails :too_close_to_call(_)
+  expect fit(Request { ..tent.request(), ease, tolerance: 0.5 }) fails :too_close_to_call(_)
 }
 
 test "a range may hold one height, or every height" {
   cap_height = each(HeightRange { min: 90, max: 90 }, HeightRange { min: 0, max: 1e100 })
-  expect fit(Request { ..tent(), cap_height }).height.is_near(90, 1e-6)
+  expect fit(Request { ..tent.request(), cap_height }).height.is_near(90, 1e-6)
 }
 
 test "a draft with no width or no height is refused" {
-  expect fit(Request { ..tent(), cap: curve([(1, 1), (9, 9), (0, 9), (1, 1)]) }) fails :no_width
   expect fit(Request {
-    ..tent(),
+    ..tent.request(),
+    cap: curve([(1, 1), (9, 9), (0, 9), (1, 1)]),
+  }) fails :no_width
+
+  expect fit(Request {
+    ..tent.request(),
     cap: curve([(0, 0), (0.1, 0.7), (0.3, 2.1), (1, 7)]),
   }) fails :flat_draft
 }
@@ -63,15 +54,16 @@ test "a draft that's all but flat is fitted at any angle" {
   angle = F64(each(0..20)) * 0.3
   thin = curve([(0, 0), (60, 5e-7), (180, 4e-7), (240, 0)])
   turned = thin.points.map(point => point.rotate(vec2(angle.cos(), angle.sin())))
-  expect fit(Request { ..tent(), cap: Spline { points: turned } }).cap_length.is_near(300, 1e-6)
+  expect fit(Request { ..tent.request(), cap: Spline { points: turned } }).cap_length
+    .is_near(300, 1e-6)
 }
 
 test "what the arithmetic can't promise is refused" {
-  expect fit(Request { ..tent(), tolerance: 1e-15 }) fails :beyond_precision
+  expect fit(Request { ..tent.request(), tolerance: 1e-15 }) fails :beyond_precision
 
-  far_away = Spline { points: tent().cap.points.map(point => point + vec2(0.0, 1e15)) }
+  far_away = Spline { points: tent.request().cap.points.map(point => point + vec2(0.0, 1e15)) }
   expect fit(Request {
-    ..tent(),
+    ..tent.request(),
     cap: far_away,
     ease: 21,
     tolerance: 0.5,
@@ -80,9 +72,9 @@ test "what the arithmetic can't promise is refused" {
 
 test "a cap isn't called too short because its coordinates can't reach the greatest height" {
   // It would measure 312.4 at a height of 100, but out here that's rounded to 96.
-  far_away = cap.stretched(tent().cap, 1.6).points.map(point => point + vec2(0.0, 1e17))
+  far_away = cap.stretched(tent.request().cap, 1.6).points.map(point => point + vec2(0.0, 1e17))
   expect fit(Request {
-    ..tent(),
+    ..tent.request(),
     cap: Spline { points: far_away },
     ease: 32.4,
     tolerance: 0.5,
@@ -101,8 +93,13 @@ test "a pattern that fits is only refused for the precision that it really lacks
   distance = F64(10).powi(distance_digits)
   tolerance = F64(10).powi(1 - tolerance_digits)
   heading = vec2(F64(turn).cos(), F64(turn).sin())
-  points = tent().cap.points.map(point => (point + vec2(0.0, distance)).rotate(heading))
-  _ = fit(Request { ..tent(), cap: Spline { points }, ease: F64(ease), tolerance }) catch refusal {
+  points = tent.request().cap.points.map(point => (point + vec2(0.0, distance)).rotate(heading))
+  _ = fit(Request {
+    ..tent.request(),
+    cap: Spline { points },
+    ease: F64(ease),
+    tolerance,
+  }) catch refusal {
     // The cap measures from 280 to 380, and a coordinate is good to about 16 digits.
     if refusal is :beyond_precision {
       expect tolerance < max(380 * 1e-9, distance * 1e-15)
@@ -116,16 +113,19 @@ test "a pattern that fits is only refused for the precision that it really lacks
 
 test "a cap or an armhole with a loop is refused" {
   looped = curve([(0, 0), (400, 200), (-200, 200), (200, 0)])
-  expect fit(Request { ..tent(), cap: looped }) fails :draft_crosses(_)
-  expect fit(Request { ..tent(), armhole: [line(10), looped] }) fails :armhole_crosses(1, _)
+  expect fit(Request { ..tent.request(), cap: looped }) fails :draft_crosses(_)
+  expect fit(Request { ..tent.request(), armhole: [straight(10), looped] }) fails :armhole_crosses(
+    1,
+    _,
+  )
 }
 
 // The cap comes nearest to its length at a height of 0, where it folds back on itself.
 fn overhang(greatest_height: F64) -> Request {
   draft = curve([(0, 0), (-100, 100), (300, 100), (200, 0)])
   Request {
-    ..tent(),
-    armhole: [line(model.length(cap.stretched(draft, 0)))],
+    ..tent.request(),
+    armhole: [straight(model.length(cap.stretched(draft, 0)))],
     cap: draft,
     ease: -0.01,
     tolerance: 0.1,
@@ -146,28 +146,28 @@ test "an overhang is raised if the tolerance allows it" {
 
 test "a spike is lowered if the tolerance allows it" {
   // The corner is 0.34 degrees at the exact length, and 0.46 at the least that's allowed.
-  request = Request { ..tent(), armhole: [line(80_000)], ease: 0, tolerance: 20_000 }
+  request = Request { ..tent.request(), armhole: [straight(80_000)], ease: 0, tolerance: 20_000 }
   fitted = fit(Request { ..request, cap_height: HeightRange { min: 0, max: 1e6 } })
   expect fitted.error.is_near(-20_000, 0.001)
 }
 
 test "each notch is at its distance from its own end" {
-  fitted = fit(tent())
-  expect (fitted.front_notch - vec2(40.0, 30.0)).length() < 1e-6
-  expect (fitted.back_notch - vec2(180.0, 45.0)).length() < 1e-6
+  fitted = fit(tent.request())
+  expect is_at(fitted.front_notch, 40, 30)
+  expect is_at(fitted.back_notch, 180, 45)
 }
 
 test "a notch may be at an underarm, or past the top" {
-  fitted = fit(Request { ..tent(), notches: Notches { front: 250, back: 0 } })
-  expect (fitted.front_notch - vec2(200.0, 30.0)).length() < 1e-6
+  fitted = fit(Request { ..tent.request(), notches: Notches { front: 250, back: 0 } })
+  expect is_at(fitted.front_notch, 200, 30)
   expect fitted.back_notch == vec2(240.0, 0.0)
 }
 
 test "notches that meet or pass each other are refused" {
   notches = Notches { front: 140, back: each(140.0, 500.0) }
-  expect fit(Request { ..tent(), notches }) fails :notches_overlap(:armhole, _, _)
+  expect fit(Request { ..tent.request(), notches }) fails :notches_overlap(:armhole, _, _)
   expect fit(Request {
-    ..tent(),
+    ..tent.request(),
     ease: -15,
     notches: Notches { front: 135, back: 135 },
   }) fails :notches_overlap(:cap, _, _)
@@ -176,7 +176,7 @@ test "notches that meet or pass each other are refused" {
 test "a search that stops just short doesn't cost the notches their room" {
   // The first height that's near enough makes the cap 279.4 long.
   fitted = fit(Request {
-    ..tent(),
+    ..tent.request(),
     ease: 0,
     tolerance: 10,
     cap_height: HeightRange { min: 50, max: 93 },
@@ -188,7 +188,7 @@ test "a search that stops just short doesn't cost the notches their room" {
 
 test "the whole tolerance is used before the notches are refused" {
   // The cap may measure up to 266.
-  request = Request { ..tent(), ease: -15, tolerance: 1 }
+  request = Request { ..tent.request(), ease: -15, tolerance: 1 }
   fitted = fit(Request { ..request, notches: Notches { front: 130, back: 135.99999 } })
   expect 265.99999 < fitted.cap_length <= 266
 
@@ -208,14 +208,14 @@ test "the model agrees with every fit and every refusal" (
 ) {
   draft = scribble.curve()
   if draft.start() == draft.end() or model.height(draft) < 1e-9 {
-    expect fit(Request { ..tent(), cap: draft }) fails :no_width | :flat_draft
+    expect fit(Request { ..tent.request(), cap: draft }) fails :no_width | :flat_draft
     return
   }
 
   target = model.length(model.at_height(draft, F64(ideal)))
   armhole_length = target * (1 - F64(ease) / 100)
   request = Request {
-    armhole: [line(armhole_length)],
+    armhole: [straight(armhole_length)],
     cap: draft,
     ease: target - armhole_length,
     tolerance: each(0.25, 1e-4),
@@ -227,25 +227,12 @@ test "the model agrees with every fit and every refusal" (
   }
 
   fitted = fit(request) catch refusal { return expect_reason(request, target, refusal) }
-  expect_rules(request, target, fitted)
+  expect_rules(request, fitted, model_error)
+  expect not model.crosses(fitted.cap)
 }
 
 // The model's lengths are this good.
 const model_error = 1e-5
-
-fn expect_rules(request: Request, target: F64, fitted: Fit) {
-  error = model.length(fitted.cap) - target
-  expect error.abs() <= request.tolerance + model_error and fitted.error.is_near(error, model_error)
-  expect fitted.cap.start() == request.cap.start() and fitted.cap.end() == request.cap.end()
-  expect request.cap_height.min <= fitted.height <= request.cap_height.max
-  expect model.height(fitted.cap).is_near(fitted.height, model_error)
-
-  front = model.point_along(fitted.cap, request.notches.front)
-  back = model.point_along(fitted.cap, model.length(fitted.cap) - request.notches.back)
-  expect (fitted.front_notch - front).length() < model_error
-  expect (fitted.back_notch - back).length() < model_error
-  expect not model.crosses(fitted.cap)
-}
 
 fn expect_reason(request: Request, target: F64, refusal: Refusal) {
   // A crossing is compared with the model in crossing.tests.
@@ -270,13 +257,13 @@ fn expect_reason(request: Request, target: F64, refusal: Refusal) {
 
 test "a cusp is blamed on the draft" {
   cusped = curve([(0, 0), (0, 0), (0, 0), (5, 1), (6, 3), (5, 3), (6, 1), (5, 5), (5, 1), (0, 3)])
-  expect fit(Request { ..tent(), cap: cusped }) fails :draft_crosses(_)
+  expect fit(Request { ..tent.request(), cap: cusped }) fails :draft_crosses(_)
 }
 
 test "a sharp corner that would be pressed into a fold is refused" {
   spiked = curve([(0, 0), (0, 0), (3, 1), (1, -8), (3, 0), (1, 0), (1, 0), (0, 0), (0, 0), (1, 2)])
   expect fit(Request {
-    armhole: [line(model.length(model.at_height(spiked, 1)))],
+    armhole: [straight(model.length(model.at_height(spiked, 1)))],
     cap: spiked,
     ease: 0,
     tolerance: 0.25,
@@ -307,8 +294,8 @@ fn two_spikes(upright_degrees: F64, level_degrees: F64) -> Spline {
 test "a draft that fits as it's drawn isn't refused because other heights fold" {
   draft = two_spikes(0.42, 0.42)
   fitted = fit(Request {
-    ..tent(),
-    armhole: [line(model.length(draft))],
+    ..tent.request(),
+    armhole: [straight(model.length(draft))],
     cap: draft,
     ease: 50,
     tolerance: 200,
@@ -321,8 +308,8 @@ test "a draft that fits as it's drawn isn't refused because other heights fold" 
 test "a cap is found between the height that the notches need and the one that folds" {
   // The notches need a cap of 57,000, and from about 68,500 its corner is a fold.
   fitted = fit(Request {
-    ..tent(),
-    armhole: [line(100_000)],
+    ..tent.request(),
+    armhole: [straight(100_000)],
     ease: each(-25_000.0, -45_000.0),
     tolerance: 40_000,
     cap_height: HeightRange { min: 0, max: 1e6 },
@@ -348,7 +335,7 @@ test "if one height fits, so does any range that holds it" (
   length = model.length(model.at_height(draft, height))
   tolerance = each(10.0, 100.0, 400.0)
   request = Request {
-    armhole: [line(2000)],
+    armhole: [straight(2000)],
     cap: draft,
     ease: length - 2000 + tolerance * F64(error - 50) / 51,
     tolerance,

@@ -57,7 +57,8 @@ test "--places 0 gives whole numbers" with scenarios {
 test "a cap that's drawn at an angle is rounded where it lies" with scenarios {
   with_tool(() => {
     slanted = [[0, 0], [0, 0], [56, 108], [56, 108], [56, 108], [144, 192], [144, 192]]
-    expect run(tent.set("cap", slanted).with_shoulder(0.25), "--places 3 -") == printed(
+    pattern = tent.set("cap", slanted).set("tolerance", 0.0001).with_shoulder(0.25)
+    expect run(pattern, "--places 3 -") == printed(
       cap: "0,0 0,0 0,150 0,150 0,150 144,192 144,192",
       front_notch: "0,50",
       back_notch: "72,171",
@@ -216,7 +217,7 @@ test "--places finds a cap even if the fit's shoulder isn't between its notches"
 test "--places doesn't get around a draft that crosses itself" with scenarios {
   with_tool(() => {
     looped = tent.set("cap", [[0, 0], [400, 200], [-200, 200], [200, 0]])
-    expect run(looped, "--places 2")
+    expect run(looped.set("tolerance", 0.0001), "--places 2")
       == refused("the draft cap crosses or touches itself near (100, 60)")
   })
 }
@@ -247,7 +248,7 @@ test "a cap that rounding would spoil is refused, with the reason" with scenario
 
     half = [[0, 0], [0, 0], [150, 0], [150, 0]]
     no_ease = tent.set("armhole", [half, half]).set("ease", 0).at_fixed_height(90)
-    expect run(no_ease.set("notches.back", 249.8), "--places 0")
+    expect run(no_ease.set("tolerance", 0.0001).set("notches.back", 249.8), "--places 0")
       == refused("with --places 0, rounding would leave no seam between two of the notches")
   })
 }

@@ -13,6 +13,8 @@ pub fn polyline(corners: [(F64, F64)]) -> Spline {
   curve(points)
 }
 
+pub fn straight(end: F64) -> Spline { polyline([(0, 0), (end, 0)]) }
+
 // Points on a small grid often coincide or line up, which makes cusps, folds and loops.
 pub type Coordinate = Int where -8 <= it <= 8
 pub data GridPoint { x: Coordinate, y: Coordinate }
@@ -48,6 +50,12 @@ pub fn length(shape: Spline) -> F64 {
   points = samples(shape)
   var sum = 0.0
   for at in 1..points.size { sum += (points[at] - points[at - 1]).length() }
+  sum
+}
+
+pub fn total_length(pieces: [Spline]) -> F64 {
+  var sum = 0.0
+  for piece in pieces { sum += length(piece) }
   sum
 }
 

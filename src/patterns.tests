@@ -5,7 +5,8 @@
 import vectors { vec2 }
 import ./answer
 import ./decimals { Places }
-import ./fitting { Fit }
+import ./expectations { expect_figures_and_notches, expect_rules }
+import ./fitting
 import ./model
 import ./refusal { Refusal }
 import ./request { HeightRange, Notches, Request, Shoulder }
@@ -23,10 +24,11 @@ type Tenths = Int where -15 <= it <= 15
 
 data Arch { steps: [(Advance, Rise); 9], segment_count: Count }
 
-table Unit | size: F64 {
-  inch     | 1
-  mm       | 25.4
-  meter    | 0.0254
+// Every length in a pattern is multiplied by the same factor, as it would be in another unit.
+table Scale | factor: F64 {
+  medium    | 1
+  large     | 25.4
+  small     | 0.0254
 }
 
 table Care | tolerance: F64 {
@@ -50,7 +52,7 @@ data Pattern {
   care: Care,
   reach: Reach,
   front_share: Percent,
-  unit: Unit,
+  scale: Scale,
   turn: Percent,
   is_mirrored: Bool,
 }
@@ -69,37 +71,37 @@ fn Arch.curve(self) -> Spline {
 }
 
 // Resizes a curve, and lays it down somewhere else at the pattern's angle.
-fn Pattern.place(self, shape: Spline, scale: F64) -> Spline {
+fn Pattern.place(self, shape: Spline, factor: F64) -> Spline {
   angle = F64(@turn) * 0.0628
   side = if @is_mirrored { -1.0 } else { 1.0 }
   Spline {
     points: shape.points.map(point => {
-      (vec2(point.x + 70, point.y * side - 30) * scale).rotate(vec2(angle.cos(), angle.sin()))
+      (vec2(point.x + 70, point.y * side - 30) * factor).rotate(vec2(angle.cos(), angle.sin()))
     }),
   }
 }
 
 fn Pattern.request(self) -> Request {
-  unit = @unit.size
-  cap = @place(@draft.curve(), unit)
-  target = model.length(model.at_height(cap, F64(@ideal) * unit))
+  factor = @scale.factor
+  cap = @place(@draft.curve(), factor)
+  target = model.length(model.at_height(cap, F64(@ideal) * factor))
   ease = target * F64(@ease) / 100
-  tolerance = @care.tolerance * unit
+  tolerance = @care.tolerance * factor
   pieces = @pieces[..@piece_count].map(arch => arch.curve())
-  scale = (target - ease) / total_length(pieces)
+  armhole_factor = (target - ease) / model.total_length(pieces)
   reach = match @reach {
     :share(percent) => target * F64(percent) / 100
     :nearly_all(tenths) => max(target + tolerance * F64(tenths) / 10, 0)
   }
 
   Request {
-    armhole: pieces.map(piece => @place(piece, scale)),
+    armhole: pieces.map(piece => @place(piece, armhole_factor)),
     cap,
     ease,
     tolerance,
     cap_height: HeightRange {
-      min: F64(min(@limits.0, @limits.1)) * unit,
-      max: F64(max(@limits.0, @limits.1)) * unit,
+      min: F64(min(@limits.0, @limits.1)) * factor,
+      max: F64(max(@limits.0, @limits.1)) * factor,
     },
     notches: Notches {
       front: reach * F64(@front_share) / 100,
@@ -108,56 +110,17 @@ fn Pattern.request(self) -> Request {
   }
 }
 
-fn total_length(pieces: [Spline]) -> F64 {
-  var sum = 0.0
-  for piece in pieces { sum += model.length(piece) }
-  sum
-}
-
 test "a pattern is fitted by the rules, or no allowed height fits it" (pattern: Pattern) {
   request = pattern.request()
 
   // The model's lengths are this good.
-  error = 5e-5 * pattern.unit.size
+  error = 5e-5 * pattern.scale.factor
   fitted = fitting.fit(request) catch refusal { return expect_no_fit(request, refusal, error) }
   expect_rules(request, fitted, error)
 }
 
-fn expect_figures_and_notches(request: Request, fitted: Fit, error: F64) {
-  (armhole, length) = (total_length(request.armhole), model.length(fitted.cap))
-  expect (fitted.height - model.height(fitted.cap)).abs() <= error
-  expect (fitted.armhole_length - armhole).abs() <= error
-  expect (fitted.cap_length - length).abs() <= error
-  expect (fitted.error - (length - armhole - request.ease)).abs() <= error
-
-  notches = request.notches
-  expect (fitted.front_notch - model.point_along(fitted.cap, notches.front)).length() <= error
-  expect (fitted.back_notch - model.point_along(fitted.cap, length - notches.back)).length()
-    <= error
-}
-
-fn expect_rules(request: Request, fitted: Fit, error: F64) {
-  expect_figures_and_notches(request, fitted, error)
-
-  armhole = total_length(request.armhole)
-  length = model.length(fitted.cap)
-  expect (length - armhole - request.ease).abs() <= request.tolerance + error
-  expect fitted.error.abs() <= request.tolerance
-
-  expect fitted.cap.start() == request.cap.start() and fitted.cap.end() == request.cap.end()
-  expect request.cap_height.min <= fitted.height <= request.cap_height.max
-
-  // Laid on the x axis at one height, the draft and the fitted cap are the same curve.
-  drawn = model.at_height(request.cap, fitted.height).points
-  reshaped = model.at_height(fitted.cap, fitted.height).points
-  expect reshaped.size == drawn.size
-  for index, point in reshaped { expect (point - drawn[index]).length() <= error }
-
-  expect request.notches.front + request.notches.back < min(armhole, length) + error
-}
-
 fn expect_no_fit(request: Request, refusal: Refusal, error: F64) {
-  armhole = total_length(request.armhole)
+  armhole = model.total_length(request.armhole)
   target = armhole + request.ease
   shortest = model.length(model.at_height(request.cap, request.cap_height.min))
   longest = model.length(model.at_height(request.cap, request.cap_height.max))
@@ -192,15 +155,15 @@ test "the shoulder is where the model walks to, or isn't between the notches" (
 
   fitted = fitting.fit(request) catch _ { return }
 
-  (armhole, cap) = (total_length(request.armhole), model.length(fitted.cap))
-  on_armhole = total_length(request.armhole[..asked.front_pieces])
+  (armhole, cap) = (model.total_length(request.armhole), model.length(fitted.cap))
+  on_armhole = model.total_length(request.armhole[..asked.front_pieces])
   on_cap = on_armhole + asked.front_share * (cap - armhole)
   room = min(
     min(on_armhole, on_cap) - request.notches.front,
     min(armhole - on_armhole, cap - on_cap) - request.notches.back,
   )
 
-  error = 1e-4 * pattern.unit.size
+  error = 1e-4 * pattern.scale.factor
   notch = shoulder.notch(request, fitted) catch _ {
     expect room < error
     return
@@ -221,7 +184,7 @@ fn curve_on_grid(curve: Spline, places: Places) -> Spline {
 // Returns how far the curve is inside the tolerance, the allowed heights and its notches' reach.
 fn room_left(request: Request, curve: Spline) -> F64 {
   (length, height) = (model.length(curve), model.height(curve))
-  error = length - total_length(request.armhole) - request.ease
+  error = length - model.total_length(request.armhole) - request.ease
   min(
     min(request.tolerance - error.abs(), length - request.notches.front - request.notches.back),
     min(height - request.cap_height.min, request.cap_height.max - height),
@@ -233,12 +196,12 @@ test "a rounded cap keeps the rules, and is the plain rounding if that does" (
   places: Places,
 ) {
   // The draft is rounded too, or nearly every one would be refused for its ends.
-  drawn = Pattern { ..pattern, unit: :mm }.request()
+  drawn = Pattern { ..pattern, scale: :large }.request()
   draft = curve_on_grid(drawn.cap, places)
   request = Request { ..drawn, cap: draft }
   exact = fitting.fit(request) catch _ { return }
 
-  (error, last_place) = (5e-5 * Unit.mm.size, F64(10).powi(-places))
+  (error, last_place) = (5e-5 * Scale.large.factor, F64(10).powi(-places))
   plain = curve_on_grid(exact.cap, places)
   is_plain_sound = room_left(request, plain) > error
     and (exact.front_notch - exact.back_notch).length() > 5 * last_place
@@ -259,7 +222,7 @@ test "a rounded cap keeps the rules, and is the plain rounding if that does" (
 type FewPlaces = Int where 0 <= it <= 2
 
 // How far the allowed heights go beyond a cap's.
-table Leeway | mm: F64 {
+table Leeway | height: F64 {
   hair       | 0.003
   little     | 0.3
   plenty     | 20
@@ -271,22 +234,22 @@ test "if an allowed height rounds to a cap that keeps the rules, there's a cap" 
   hundredths: Percent,
   leeway: (Leeway, Leeway),
 ) {
-  drawn = Pattern { ..pattern, unit: :mm }.request()
+  drawn = Pattern { ..pattern, scale: :large }.request()
   draft = curve_on_grid(drawn.cap, places)
-  height = F64(pattern.ideal) * Unit.mm.size + F64(hundredths) / 100
+  height = F64(pattern.ideal) * Scale.large.factor + F64(hundredths) / 100
 
   // The rest of the pattern is made to suit this cap, and little else.
   curve = curve_on_grid(model.stretched_to(draft, height), places)
-  (armhole, length) = (total_length(drawn.armhole), model.length(curve))
-  error = 5e-5 * Unit.mm.size
+  (armhole, length) = (model.total_length(drawn.armhole), model.length(curve))
+  error = 5e-5 * Scale.large.factor
   request = Request {
     armhole: drawn.armhole,
     cap: draft,
     ease: length - armhole,
     tolerance: 2 * error,
     cap_height: HeightRange {
-      min: min(height, model.height(curve)) - leeway.0.mm,
-      max: max(height, model.height(curve)) + leeway.1.mm,
+      min: min(height, model.height(curve)) - leeway.0.height,
+      max: max(height, model.height(curve)) + leeway.1.height,
     },
     notches: Notches { front: length / 4, back: length / 3 },
   }

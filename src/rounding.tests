@@ -1,10 +1,11 @@
-import vectors { vec2 }
+import ./expectations { is_at }
 import ./model
 import ./request { HeightRange, Notches, Shoulder }
+import ./samples { tent_cap }
 
 // The draft fits as it's drawn, and no other height is allowed.
 fn as_drawn(draft: Spline) -> Request {
-  half = model.polyline([(0, 0), (model.length(draft) / 2, 0)])
+  half = model.straight(model.length(draft) / 2)
   Request {
     armhole: [half, half],
     cap: draft,
@@ -19,16 +20,9 @@ fn fit_and_round(request: Request, places: Places) -> Marked {
   round(request, fitting.fit(request), places)
 }
 
-// It measures 300 at a height of 90, and 1.2 more for each unit above that.
-fn tent(height: F64) -> Spline { model.polyline([(0, 0), (120, height), (240, 0)]) }
-
-fn is_at(point: Point?, x: F64, y: F64) -> Bool {
-  point is some(found) and (found - vec2(x, y)).length() < 1e-3
-}
-
 test "a cap that keeps the rules is just rounded" {
   fit = fit_and_round(as_drawn(model.polyline([(0, 0), (120.3, 90), (240, 0)])), 0).fit
-  expect fit.cap == tent(90)
+  expect fit.cap == tent_cap(90)
   expect is_at(fit.front_notch, 40, 30) and is_at(fit.back_notch, 180, 45)
 }
 
@@ -50,9 +44,9 @@ test "a rounded cap has to be within the tolerance" {
 }
 
 test "a rounded cap has to have an allowed height" {
-  expect fit_and_round(as_drawn(tent(89.99999)), 4) fails :too_few_places(4, :too_high(_))
-  expect fit_and_round(as_drawn(tent(90.00001)), 4) fails :too_few_places(4, :too_low(_))
-  expect fit_and_round(as_drawn(tent(90.00001)), 5).fit.cap == tent(90.00001)
+  expect fit_and_round(as_drawn(tent_cap(89.99999)), 4) fails :too_few_places(4, :too_high(_))
+  expect fit_and_round(as_drawn(tent_cap(90.00001)), 4) fails :too_few_places(4, :too_low(_))
+  expect fit_and_round(as_drawn(tent_cap(90.00001)), 5).fit.cap == tent_cap(90.00001)
 }
 
 test "a narrow neck isn't rounded shut" {
@@ -69,24 +63,33 @@ test "the notches are walked to along the rounded cap" {
   draft = model.polyline([(0.0, 0.0)] + zigzag + [(120.0, 80.0), (180.0, 0.0)])
   request = Request { ..as_drawn(draft), tolerance: 30, shoulder: halfway }
   marked = fit_and_round(request, 0)
-  expect is_at(marked.fit.front_notch, 35.355, 0.645) and is_at(marked.fit.back_notch, 135, 60)
-  expect is_at(marked.shoulder_notch, 94.544, 46.059)
+  expect is_at(marked.fit.front_notch, 35.355, 0.645, within: 1e-3)
+  expect is_at(marked.fit.back_notch, 135, 60)
+  expect is_at(marked.shoulder_notch, 94.544, 46.059, within: 1e-3)
 
   turned = Request { ..request, cap: draft.reversed(), shoulder: none }
-  expect is_at(fit_and_round(turned, 0).fit.back_notch, 53.033, 0.967)
+  expect is_at(fit_and_round(turned, 0).fit.back_notch, 53.033, 0.967, within: 1e-3)
 
   only_shoulder = Request { ..request, notches: Notches { front: 0, back: 0 } }
-  expect is_at(fit_and_round(only_shoulder, 0).shoulder_notch, 94.544, 46.059)
+  expect is_at(fit_and_round(only_shoulder, 0).shoulder_notch, 94.544, 46.059, within: 1e-3)
 }
 
 test "two notches aren't rounded to one point" {
   request = each(
-    Request { ..as_drawn(tent(90)), notches: Notches { front: 50, back: 249.8 } },
-    Request { ..as_drawn(tent(90)), notches: Notches { front: 149.8, back: 0 }, shoulder: halfway },
-    Request { ..as_drawn(tent(90)), notches: Notches { front: 0, back: 149.8 }, shoulder: halfway },
+    Request { ..as_drawn(tent_cap(90)), notches: Notches { front: 50, back: 249.8 } },
+    Request {
+      ..as_drawn(tent_cap(90)),
+      notches: Notches { front: 149.8, back: 0 },
+      shoulder: halfway,
+    },
+    Request {
+      ..as_drawn(tent_cap(90)),
+      notches: Notches { front: 0, back: 149.8 },
+      shoulder: halfway,
+    },
   )
   expect fit_and_round(request, 0) fails :too_few_places(0, :notches_meet)
-  expect fit_and_round(request, 1).fit.cap == tent(90)
+  expect fit_and_round(request, 1).fit.cap == tent_cap(90)
 }
 
 test "a cap isn't rounded until it's too short for its notches" {
@@ -97,20 +100,19 @@ test "a cap isn't rounded until it's too short for its notches" {
 
 test "if the first cap can't be rounded, the nearest that can is used" {
   // The first height is 89.3, and the whole ones from 90 to 92 all fit.
-  request = Request { ..as_drawn(tent(89)), cap_height: HeightRange { min: 89.3, max: 100 } }
+  request = Request { ..as_drawn(tent_cap(89)), cap_height: HeightRange { min: 89.3, max: 100 } }
   fit = fit_and_round(request, 0).fit
-  expect fit.cap == tent(90) and fit.height == 90 and fit.cap_length.is_near(300, 1e-6)
+  expect fit.cap == tent_cap(90) and fit.height == 90 and fit.cap_length.is_near(300, 1e-6)
 
   lowered = Request { ..request, cap_height: HeightRange { min: 0, max: 88.7 } }
-  expect fit_and_round(lowered, 0).fit.cap == tent(88)
+  expect fit_and_round(lowered, 0).fit.cap == tent_cap(88)
 }
 
 test "a height far across the tolerance is found, however many roundings are nearer" {
   // The cap is 300 long at a height of 90, and only has room for these notches above 93.3.
-  long = model.polyline([(0, 0), (310, 0)])
   request = Request {
-    ..as_drawn(tent(90)),
-    armhole: [long],
+    ..as_drawn(tent_cap(90)),
+    armhole: [model.straight(310)],
     ease: -10,
     cap_height: HeightRange { min: 80, max: 100 },
     notches: Notches { front: 152, back: 152 },
@@ -122,6 +124,6 @@ test "a height far across the tolerance is found, however many roundings are nea
 
 test "if no other cap can be rounded either, the refusal describes the first" {
   cap_height = HeightRange { min: 89.3, max: 100 }
-  request = Request { ..as_drawn(tent(89)), cap_height, tolerance: 1 }
+  request = Request { ..as_drawn(tent_cap(89)), cap_height, tolerance: 1 }
   expect fit_and_round(request, 0) fails :too_few_places(0, :too_low(_))
 }

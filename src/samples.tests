@@ -1,7 +1,15 @@
-// Patterns as a user writes them, for the tests that start from JSON.
+// The patterns that the tests share, as a user writes them.
 import json { Json }
+import ./model
+import ./pattern_file
+import ./request { Request }
+import ./spline { Spline }
 
 pub data Sample { json: Text }
+
+pub fn Sample.request(self) -> Request {
+  pattern_file.parse(@json) catch _ { panic("the sample isn't a valid pattern") }
+}
 
 // Changes a field that's already there. Its path is like "notches.front", or "cap.12" for an item.
 pub fn Sample.set<T: Json>(self, path: Str, value: T) -> Sample {
@@ -35,19 +43,22 @@ fn to_tree(text: Str) -> json.Tree { json.parse(text).tree() }
 const blouse_file: Str = embed "../examples/blouse.json"
 pub const blouse = Sample { json: blouse_file }
 
-// The armhole is 280 long. The cap is two straight sides, which measure 300 at a height of 90.
+// The armhole is 280 long. The cap is two straight sides on a base of 240, so it measures 260 at a
+// height of 50, 300 at 90, and 400 at 160.
 pub const tent = Sample {
   json: """
     \{
       "armhole": [[[0, 0], [0, 0], [130, 0], [130, 0]], [[0, 0], [0, 0], [150, 0], [150, 0]]],
       "cap": [[0, 0], [0, 0], [120, 20], [120, 20], [120, 20], [240, 0], [240, 0]],
       "ease": 20,
-      "tolerance": 0.0001,
+      "tolerance": 1e-6,
       "cap_height": \{"min": 50, "max": 160\},
       "notches": \{"front": 50, "back": 75\}
     \}
     """,
 }
+
+pub fn tent_cap(height: F64) -> Spline { model.polyline([(0, 0), (120, height), (240, 0)]) }
 
 pub const twin_peaks = Sample {
   json: """

@@ -1,3 +1,4 @@
+import ./expectations { is_at }
 import ./model
 
 // The notches are on the first and the last corner that aren't ends.
@@ -15,8 +16,6 @@ fn fit_of(corners: [(F64, F64)], angle: F64 = 0.0) -> Fit {
     error: 0,
   }
 }
-
-fn is_at(point: Point, x: F64, y: F64) -> Bool { (point - vec2(x, y)).length() < 1e-6 }
 
 test "a cap is turned crown up at true size, and never mirrored" {
   (unit, mm) = each((Unit.mm, 1.0), (Unit.cm, 10.0), (Unit.inch, 25.4))

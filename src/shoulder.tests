@@ -1,16 +1,12 @@
-import vectors { vec2 }
-import ./model { polyline }
-import ./request { HeightRange }
+import ./expectations { is_at }
+import ./model { straight }
+import ./samples { tent }
 
 // The armhole's pieces measure 100, 30 and 150. With an ease of 20, the cap's sides are 150 each.
-fn tent(front_pieces: Int, front_share: F64) -> Request {
+fn in_three_pieces(front_pieces: Int, front_share: F64) -> Request {
   Request {
-    armhole: [100.0, 30.0, 150.0].map(length => polyline([(0, 0), (length, 0)])),
-    cap: polyline([(0, 0), (120, 20), (240, 0)]),
-    ease: 20,
-    tolerance: 1e-6,
-    cap_height: HeightRange { min: 50, max: 90 },
-    notches: Notches { front: 50, back: 75 },
+    ..tent.set("cap_height.max", 90).request(),
+    armhole: [straight(100), straight(30), straight(150)],
     shoulder: Shoulder { front_pieces, front_share },
   }
 }
@@ -21,17 +17,17 @@ fn fitted_notch(request: Request) -> Point {
 
 test "the notch is past the front by the front's share of the ease" {
   (pieces, share, distance) = each((1, 0.0, 100.0), (2, 0.25, 135.0), (2, 1.0, 150.0))
-  expect (fitted_notch(tent(pieces, share)) - vec2(0.8, 0.6) * distance).length() < 1e-6
+  expect is_at(fitted_notch(in_three_pieces(pieces, share)), 0.8 * distance, 0.6 * distance)
 }
 
 test "the ease that's shared is the cap's real one, and not the one that was asked for" {
-  request = Request { ..tent(2, 0.5), ease: 24, tolerance: 5 }
-  expect (fitted_notch(request) - vec2(0.8, 0.6) * 140).length() < 1e-6
+  request = Request { ..in_three_pieces(2, 0.5), ease: 24, tolerance: 5 }
+  expect is_at(fitted_notch(request), 0.8 * 140, 0.6 * 140)
 }
 
 test "on the armhole, the shoulder may be next to a notch but not on it" {
   (front, back) = each((130.0, 75.0), (50.0, 150.0))
-  on = Request { ..tent(2, 0.5), notches: Notches { front, back } }
+  on = Request { ..in_three_pieces(2, 0.5), notches: Notches { front, back } }
   expect fitted_notch(on) fails :shoulder_outside(:armhole, _, _, _)
 
   beside = Request { ..on, notches: Notches { front: front - 1e-6, back: back - 1e-6 } }
@@ -40,7 +36,7 @@ test "on the armhole, the shoulder may be next to a notch but not on it" {
 
 test "a negative ease can pull the shoulder onto a notch of the cap" {
   (front, back) = each((120.0, 75.0), (50.0, 140.0))
-  on = Request { ..tent(2, 0.5), ease: -20, notches: Notches { front, back } }
+  on = Request { ..in_three_pieces(2, 0.5), ease: -20, notches: Notches { front, back } }
   expect fitted_notch(on) fails :shoulder_outside(:cap, _, _, _)
 
   beside = Request { ..on, notches: Notches { front: front - 1e-6, back: back - 1e-6 } }
