@@ -8,8 +8,10 @@ import subprocess
 from decimal import ROUND_HALF_UP, Decimal
 from xml.etree import ElementTree
 
+ease, tolerance = 20, 1e-3
 
-def traced(shape, segment_count):
+
+def spline_along(shape, segment_count):
     """Returns control points that follow shape(t) for t from 0 to 1, as complex numbers."""
 
     def handle(t):
@@ -34,9 +36,6 @@ def length(points, steps):
     return total
 
 
-ease, tolerance = 20, 1e-3
-
-
 def run(cap, armhole_length, *options, **fields):
     pattern = {
         "armhole": [[[0, 0], [0, 0], [armhole_length, 0], [armhole_length, 0]]],
@@ -51,16 +50,32 @@ def run(cap, armhole_length, *options, **fields):
     return subprocess.run(command, input=json.dumps(pattern), capture_output=True, text=True)
 
 
-def check(cap, armhole_length, steps):
+def as_points(pairs):
+    return [complex(float(x), float(y)) for x, y in pairs]
+
+
+def rounded(value, places):
+    if isinstance(value, list):
+        return [rounded(item, places) for item in value]
+    return f"{Decimal(value).quantize(Decimal(10) ** -places, ROUND_HALF_UP).normalize() + 0:f}"
+
+
+def expect_fit(cap, armhole_length, steps):
     finished = run(cap, armhole_length)
     assert finished.returncode == 0, finished.stderr
     written = json.loads(finished.stdout)
-    fitted = [complex(x, y) for x, y in written["cap"]]
+    fitted = as_points(written["cap"])
 
     assert (len(fitted), fitted[0], fitted[-1]) == (len(cap), cap[0], cap[-1])
     error = length(fitted, steps) - armhole_length - ease
     assert abs(error) <= tolerance, error
     assert abs(written["error"] - error) <= tolerance / 100, (written["error"], error)
+    return written
+
+
+def expect_refusal(finished, words):
+    assert (finished.returncode, finished.stdout) == (1, ""), finished.returncode
+    assert words in finished.stderr, finished.stderr
 
 
 def bell(t):
@@ -76,70 +91,82 @@ def curl(t):
     return complex(170 + 3 * (u**3 - u), 90 - 3 * u**2)
 
 
-check(traced(bell, 100_000), armhole_length=450, steps=2)
-
-# A spiral never advances in one direction for long, so it's the slow case for finding crossings.
-check(traced(spiral, 600), armhole_length=20_000, steps=64)
-
-# Each segment of this loop is under a millionth of the cap's width.
-loop = traced(curl, 200_000)
-refused = run([0j, 0j, loop[0]] + loop + [loop[-1], 340 + 0j, 340 + 0j], armhole_length=450)
-assert (refused.returncode, refused.stdout) == (1, ""), refused.returncode
-assert "the draft cap crosses or touches itself near (170, 87)" in refused.stderr, refused.stderr
-
-
 def half_circle(t):
     return 170 * complex(-math.cos(math.pi * t), math.sin(math.pi * t))
 
 
-# A half circle's cutting line is a larger one with the same center.
-sheet = {"unit": "mm", "allowance": 1200}
-drawn = run(traced(half_circle, 100_000), 170 * math.pi - ease, "--svg", "cap.svg", sheet=sheet)
-assert drawn.returncode == 0, drawn.stderr
-paths = {element.get("id"): element.get("d") for element in ElementTree.parse("cap.svg").iter()}
-seam, cut = (
-    [complex(float(x), float(y)) for x, y in re.findall(r"(\S+),(\S+)", paths[name])]
-    for name in ("seam", "cut")
-)
-center = (seam[0] + seam[-1]) / 2
-assert len(seam) == 300_001 and abs(cut[-1] - cut[0] - 2 * 1370) <= 0.01
-for start, end in zip(cut, cut[1:]):
-    assert all(abs(abs(point - center) - 1370) <= 0.01 for point in (start, (start + end) / 2))
+def check_a_spiral_is_fitted():
+    """It never advances in one direction for long, so it's the slow case for finding crossings."""
+    expect_fit(spline_along(spiral, 600), armhole_length=20_000, steps=64)
 
 
-def rounded(value, places):
-    if isinstance(value, list):
-        return [rounded(item, places) for item in value]
-    return f"{Decimal(value).quantize(Decimal(10) ** -places, ROUND_HALF_UP).normalize() + 0:f}"
+def check_a_loop_of_tiny_segments_is_refused():
+    """Each of its segments is under a millionth of the cap's width."""
+    loop = spline_along(curl, 200_000)
+    cap = [0j, 0j, loop[0]] + loop + [loop[-1], 340 + 0j, 340 + 0j]
+    refused = run(cap, armhole_length=450)
+    expect_refusal(refused, "the draft cap crosses or touches itself near (170, 87)")
 
 
-# Six places hold this cap's shape. Four make its tiny segments jagged, which lengthens it.
-fine_bell = traced(bell, 100_000)
-in_full = json.loads(run(fine_bell, 450).stdout)
-as_text = json.loads(run(fine_bell, 450, "--places", "6").stdout, parse_float=str, parse_int=str)
-for field in "cap", "armhole_length":
-    assert as_text[field] == rounded(in_full[field], 6), field
+def check_a_half_circle_is_cut_along_a_larger_one():
+    cap, sheet = spline_along(half_circle, 100_000), {"unit": "mm", "allowance": 1200}
+    drawn = run(cap, 170 * math.pi - ease, "--svg", "cap.svg", sheet=sheet)
+    assert drawn.returncode == 0, drawn.stderr
+    paths = {element.get("id"): element.get("d") for element in ElementTree.parse("cap.svg").iter()}
+    seam, cut = (as_points(re.findall(r"(\S+),(\S+)", paths[name])) for name in ("seam", "cut"))
+    center = (seam[0] + seam[-1]) / 2
+    assert len(seam) == 300_001 and abs(cut[-1] - cut[0] - 2 * 1370) <= 0.01
+    for start, end in zip(cut, cut[1:]):
+        assert all(abs(abs(point - center) - 1370) <= 0.01 for point in (start, (start + end) / 2))
 
-printed = [complex(float(x), float(y)) for x, y in as_text["cap"]]
-measured = length(printed, steps=16)
-assert as_text["cap_height"] == rounded(max(point.imag for point in printed), 6)
-assert as_text["cap_length"] == rounded(measured, 6), (as_text["cap_length"], measured)
-assert as_text["error"] == rounded(measured - 450 - ease, 6), (as_text["error"], measured)
 
-# The segments are so short and straight that the rest of a walk is a chord.
-for field, points, distance in ("front_notch", printed, 80), ("back_notch", printed[::-1], 95):
-    notch = complex(*map(float, as_text[field]))
-    reach = abs(notch - points[0])
-    at = 3 * sum(abs(point - points[0]) < reach for point in points[3::3])
-    walked = length(points[: at + 1], steps=16) + abs(notch - points[at])
-    assert abs(walked - distance) <= 1e-6, walked
+def check_six_places_just_round_the_fit(cap, in_full):
+    as_text = json.loads(run(cap, 450, "--places", "6").stdout, parse_float=str, parse_int=str)
+    for field in "cap", "armhole_length":
+        assert as_text[field] == rounded(in_full[field], 6), field
 
-# So it only fits at four places if it may be lower.
-lower = json.loads(run(fine_bell, 450, "--places", "4").stdout)
-error = length([complex(x, y) for x, y in lower["cap"]], steps=16) - 450 - ease
-assert abs(error) <= tolerance and abs(lower["error"] - error) <= 1e-4, error
+    expect_figures_of_printed_cap(as_text)
+    expect_notches_on_printed_cap(as_text)
 
-no_lower = {"min": in_full["cap_height"] - 0.01, "max": 1000}
-refused = run(fine_bell, 450, "--places", "4", cap_height=no_lower)
-assert (refused.returncode, refused.stdout) == (1, ""), refused.returncode
-assert "the rounded cap would miss the armhole plus ease" in refused.stderr, refused.stderr
+
+def expect_figures_of_printed_cap(as_text):
+    printed = as_points(as_text["cap"])
+    measured = length(printed, steps=16)
+    assert as_text["cap_height"] == rounded(max(point.imag for point in printed), 6)
+    assert as_text["cap_length"] == rounded(measured, 6), (as_text["cap_length"], measured)
+    assert as_text["error"] == rounded(measured - 450 - ease, 6), (as_text["error"], measured)
+
+
+def expect_notches_on_printed_cap(as_text):
+    """The segments are so short and straight that the rest of a walk is a chord."""
+    printed = as_points(as_text["cap"])
+    for field, points, distance in ("front_notch", printed, 80), ("back_notch", printed[::-1], 95):
+        notch = complex(*map(float, as_text[field]))
+        reach = abs(notch - points[0])
+        at = 3 * sum(abs(point - points[0]) < reach for point in points[3::3])
+        walked = length(points[: at + 1], steps=16) + abs(notch - points[at])
+        assert abs(walked - distance) <= 1e-6, walked
+
+
+def check_four_places_only_fit_a_lower_cap(cap, in_full):
+    """They make its tiny segments jagged, which lengthens it."""
+    lower = json.loads(run(cap, 450, "--places", "4").stdout)
+    error = length(as_points(lower["cap"]), steps=16) - 450 - ease
+    assert abs(error) <= tolerance and abs(lower["error"] - error) <= 1e-4, error
+
+    no_lower = {"min": in_full["cap_height"] - 0.01, "max": 1000}
+    refused = run(cap, 450, "--places", "4", cap_height=no_lower)
+    expect_refusal(refused, "the rounded cap would miss the armhole plus ease")
+
+
+def check_a_fine_bell_is_fitted_and_rounded():
+    cap = spline_along(bell, 100_000)
+    in_full = expect_fit(cap, armhole_length=450, steps=2)
+    check_six_places_just_round_the_fit(cap, in_full)
+    check_four_places_only_fit_a_lower_cap(cap, in_full)
+
+
+check_a_spiral_is_fitted()
+check_a_loop_of_tiny_segments_is_refused()
+check_a_half_circle_is_cut_along_a_larger_one()
+check_a_fine_bell_is_fitted_and_rounded()
