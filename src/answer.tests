@@ -24,7 +24,7 @@ test "on the blouse at 0 places, no cap is missed" {
   curve = roundings[each(0..roundings.size)]
   request = blouse.request()
   ease = model.length(curve) - model.length(request.armhole[0]) - model.length(request.armhole[1])
-  expect work_out(Request { ..request, ease, tolerance: 1e-4 }, 0, none).marked.fit.cap == curve
+  expect work_out(Request { ..request, ease, tolerance: 1e-4 }, 0, none).fit.cap == curve
 }
 
 test "a fit's refusal stands if no rounded cap keeps the rules" {
@@ -46,8 +46,8 @@ test "a rounded cap counts if its shoulder is between the notches, though the fi
   }
 
   expect work_out(request, none, none) fails :shoulder_outside(:cap, _, _, _)
-  marked = work_out(request, 0, none).marked
-  expect marked.shoulder_notch is some(notch) and notch.x.round() > marked.fit.front_notch.x.round()
+  fit = work_out(request, 0, none).fit
+  expect fit.shoulder_notch is some(notch) and notch.x.round() > fit.front_notch.x.round()
   expect work_out(Request { ..request, tolerance: 0.5 }, 0, none) fails :shoulder_outside(
     :cap, _, _, _,
   )

@@ -8,17 +8,23 @@ import ./crossing
 import ./refusal { Miss, Refusal, Seam }
 import ./request { Distance, HeightRange, Notches, Request }
 import ./search
+import ./shoulder
 import ./spline { Point, Spline }
 
+// A cap with all of its notches and figures.
 pub data Fit {
   cap: Spline,
   height: F64,
   front_notch: Point,
   back_notch: Point,
+  shoulder_notch: Point?,  // There's one just when the pattern has a shoulder.
   armhole_length: F64,
   cap_length: F64,
   error: F64,  // This is the cap's length, less the armhole's and the ease.
 }
+
+// A curve that has passed its checks, and what they measured. `marked_out` makes a Fit of it.
+pub data Measured { cap: Spline, height: F64, length: Length, armhole: Length }
 
 // The search aims well inside the tolerance, which leaves room for its own quick measurements.
 const share_of_tolerance = 0.1
@@ -71,8 +77,8 @@ pub fn fit(request: Request) -> Fit {
   // The curve really has the height that's reported, but for rounding.
   claim if succeeds { has_height(result.cap, result.height) }
 
-  // Each notch is walked to from its own end of the fitted cap.
-  claim if succeeds { has_true_notches(request.notches, result) }
+  // Each notch is walked to along the fitted cap.
+  claim if succeeds { has_true_notches(request, result) }
 
   // There's seam between the notches, on both of the edges that are sewn together.
   claim if succeeds {
@@ -84,6 +90,29 @@ pub fn fit(request: Request) -> Fit {
   claim if succeeds { crossing.find(result.cap) is none }
   claim if succeeds {
     every piece in request.armhole { crossing.find(piece) is none }
+  }
+
+  // A cap is only blamed if nothing is wrong with the pattern as it's drawn.
+  claim if succeeds or (fails refusal and refusal.is_for_one_cap()) { is_sound(request) }
+
+  // The cap or the refusal is the one that `reshape` gives, unless the shoulder is refused.
+  claim if reshape(request) fails refusal { fails told and identical(told, refusal) }
+  claim if reshape(request) returns found {
+    (length, armhole) = (found.length.estimate(), found.armhole.estimate())
+    if shoulder.notch(request, found.cap, length, armhole) fails refusal {
+      fails told and identical(told, refusal)
+    } else {
+      succeeds and identical(result.cap, found.cap)
+    }
+  }
+
+  marked_out(request, reshape(request))
+}
+
+// Finds the height. The shoulder has no say in that.
+fn reshape(request: Request) -> Measured {
+  claim if succeeds {
+    is_fitting_draft(request, result) and is_allowed(request, result.height)
   }
 
   // A refusal's reason is true, and so are the figures and places that it gives.
@@ -126,20 +155,16 @@ pub fn fit(request: Request) -> Fit {
   check_notches(request.notches, :armhole, armhole)
   check_draft(request.cap)
 
-  fit_at(request, armhole, nearest_height(request, armhole)) catch refusal {
+  reshape_to(request, armhole, nearest_height(request, armhole)) catch refusal {
     if not may_another_length_fit(request, armhole, refusal) { fail refusal }
     first_fallback(request, armhole) else fail refusal
   }
 }
 
-fn first_fallback(request: Request, armhole: Length) -> Fit? {
+fn first_fallback(request: Request, armhole: Length) -> Measured? {
   proved require identical(armhole, length_of_all(request.armhole))
-  claim if result is some(fitted) {
-    is_allowed(request, fitted.height)
-      and fits_at(request, fitted.height)
-      and identical(fitted.cap, draft_at(request, fitted.height))
-      and has_true_figures(request, fitted)
-      and has_true_notches(request.notches, fitted)
+  claim if result is some(found) {
+    is_fitting_draft(request, found) and is_allowed(request, found.height)
   }
 
   claim if result is none {
@@ -149,7 +174,7 @@ fn first_fallback(request: Request, armhole: Length) -> Fit? {
   }
 
   for fallback in fallbacks {
-    return fit_at(request, armhole, fallback_height(request, armhole, fallback)) catch _ {
+    return reshape_to(request, armhole, fallback_height(request, armhole, fallback)) catch _ {
       continue
     }
   }
@@ -164,14 +189,11 @@ fn may_another_length_fit(request: Request, armhole: Length, refusal: Refusal) -
 }
 
 // Reshapes the draft to one height, and accepts the result only if it passes every check.
-fn fit_at(request: Request, armhole: Length, height: F64) -> Fit {
+fn reshape_to(request: Request, armhole: Length, height: F64) -> Measured {
   proved require identical(armhole, length_of_all(request.armhole))
   claim succeeds == fits_at(request, height)
   claim if succeeds {
-    identical(result.height, height)
-      and identical(result.cap, draft_at(request, height))
-      and has_true_figures(request, result)
-      and has_true_notches(request.notches, result)
+    is_fitting_draft(request, result) and identical(result.height, height)
   }
 
   claim if fails refusal { is_true_of_cap(request, height, refusal) }
@@ -190,25 +212,23 @@ fn fit_at(request: Request, armhole: Length, height: F64) -> Fit {
   // A stretch can't make a crossing, but it can press two parts of the curve together.
   if crossing.find(curve) is some(near) { fail Refusal.fit_crosses(height, near) }
 
-  marked_out(request, armhole, curve, length, height)
+  Measured { cap: curve, height, length, armhole }
 }
 
-// Gives a curve its notches and figures. It has to be long enough for the notches.
-pub fn marked_out(
-  request: Request,
-  armhole: Length,
-  curve: Spline,
-  length: Length,
-  height: F64,
-) -> Fit {
+// Gives a curve its notches and figures. It's refused if its shoulder isn't between the other two.
+pub fn marked_out(request: Request, measured: Measured) -> Fit {
+  curve = measured.cap
+  (cap_length, armhole_length) = (measured.length.estimate(), measured.armhole.estimate())
+  shoulder_notch = shoulder.notch(request, curve, cap_length, armhole_length)
   Fit {
     cap: curve,
-    height,
+    height: measured.height,
     front_notch: mark(curve, request.notches.front),
     back_notch: mark(curve.reversed(), request.notches.back),
-    armhole_length: armhole.estimate(),
-    cap_length: length.estimate(),
-    error: length.estimate() - armhole.estimate() - request.ease,
+    shoulder_notch,
+    armhole_length,
+    cap_length,
+    error: cap_length - armhole_length - request.ease,
   }
 }
 

@@ -30,10 +30,13 @@ pub spec fn has_true_figures(request: Request, fitted: Fit) -> Bool {
     and identical(fitted.error, fitted.cap_length - fitted.armhole_length - request.ease)
 }
 
-pub spec fn has_true_notches(notches: Notches, fitted: Fit) -> Bool {
-  front = arc_length.point_along(fitted.cap, notches.front)
-  back = arc_length.point_along(fitted.cap.reversed(), notches.back)
-  identical(front, some(fitted.front_notch)) and identical(back, some(fitted.back_notch))
+pub spec fn has_true_notches(request: Request, fitted: Fit) -> Bool {
+  front = arc_length.point_along(fitted.cap, request.notches.front)
+  back = arc_length.point_along(fitted.cap.reversed(), request.notches.back)
+  identical(front, some(fitted.front_notch))
+    and identical(back, some(fitted.back_notch))
+    and shoulder.notch(request, fitted.cap, fitted.cap_length, fitted.armhole_length) returns notch
+    and identical(notch, fitted.shoulder_notch)
 }
 
 // Nothing is wrong with the pattern as it was drawn.
@@ -52,6 +55,14 @@ spec fn fits_at(request: Request, height: F64) -> Bool {
     and is_surely_within(request, length, length_of_all(request.armhole))
     and has_room(request.notches, length)
     and crossing.find(curve) is none
+}
+
+// It's the draft at a height that fits, and the lengths that come with it are its own.
+spec fn is_fitting_draft(request: Request, found: Measured) -> Bool {
+  fits_at(request, found.height)
+    and identical(found.cap, draft_at(request, found.height))
+    and identical(found.length, arc_length.measure(found.cap))
+    and identical(found.armhole, length_of_all(request.armhole))
 }
 
 pub spec fn is_allowed(request: Request, height: F64) -> Bool {

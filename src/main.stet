@@ -79,7 +79,7 @@ fn main() -> u8 {
   // Apart from --help, all that's printed is that answer, once. So a refusal comes with no curve.
   claim before io.write_stdout(output) {
     any answer.work_out(_, places, _) returned found {
-      output == pattern_file.format(found.marked.fit, found.marked.shoulder_notch, places).bytes
+      output == pattern_file.format(found.fit, places).bytes
     }
   }
 
@@ -184,8 +184,7 @@ fn main() -> u8 {
     }
   }
 
-  output = pattern_file.format(found.marked.fit, found.marked.shoulder_notch, options.places)
-  io.write_stdout(output) catch e {
+  io.write_stdout(pattern_file.format(found.fit, options.places)) catch e {
     return report_error(exit_output_lost, "the output is incomplete: {e}")
   }
 

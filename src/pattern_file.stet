@@ -70,9 +70,9 @@ fn to_spline(points: Points) -> Spline {
   Spline { points: points.map(([x, y]) => vec2(F64(x), F64(y))) }
 }
 
-pub fn format(fit: Fit, shoulder_notch: Point?, places: Places? = none) -> Text {
+pub fn format(fit: Fit, places: Places? = none) -> Text {
   points = fit.cap.points.map(point => pair(point, places)).join(",\n    ")
-  shoulder = if shoulder_notch is some(notch) {
+  shoulder = if fit.shoulder_notch is some(notch) {
     "\n  \"shoulder_notch\": {pair(notch, places)},"
   } else {
     ""

@@ -89,14 +89,14 @@ test "what's written reads back exactly" (seed: u32, has_shoulder: Bool) {
     cap: curve([(n[0], n[1]), (n[2], n[3]), (n[4], n[5]), (n[6], n[7])]),
     front_notch: vec2(n[8], n[9]),
     back_notch: vec2(n[10], n[11]),
+    shoulder_notch: if has_shoulder { vec2(n[16], n[17]) } else { none },
     height: n[12],
     armhole_length: n[13],
     cap_length: n[14],
     error: n[15],
   }
 
-  shoulder_notch: Point? = if has_shoulder { vec2(n[16], n[17]) } else { none }
-  expect json.decode_strict<Written>(format(fit, shoulder_notch)) == Written {
+  expect json.decode_strict<Written>(format(fit)) == Written {
     cap: [[n[0], n[1]], [n[2], n[3]], [n[4], n[5]], [n[6], n[7]]],
     front_notch: [n[8], n[9]],
     back_notch: [n[10], n[11]],

@@ -11,7 +11,6 @@ import ./model
 import ./refusal { Refusal }
 import ./request { HeightRange, Notches, Request, Shoulder }
 import ./rounding
-import ./shoulder
 import ./spline { Point, Spline }
 
 type Advance = Int where 1 <= it <= 4
@@ -148,11 +147,7 @@ test "the shoulder is where the model walks to, or isn't between the notches" (
     front_share: F64(share) / 100,
   }
 
-  request = Request {
-    ..Pattern { ..pattern, piece_count: 3, limits: (1, 12) }.request(),
-    shoulder: asked,
-  }
-
+  request = Pattern { ..pattern, piece_count: 3, limits: (1, 12) }.request()
   fitted = fitting.fit(request) catch _ { return }
 
   (armhole, cap) = (model.total_length(request.armhole), model.length(fitted.cap))
@@ -164,13 +159,15 @@ test "the shoulder is where the model walks to, or isn't between the notches" (
   )
 
   error = 1e-4 * pattern.scale.factor
-  notch = shoulder.notch(request, fitted) catch _ {
+  shouldered = Request { ..request, shoulder: asked }
+  with_shoulder = fitting.fit(shouldered) catch :shoulder_outside(_, _, _, _) {
     expect room < error
     return
   }
 
-  expect room > -error
-  expect notch is some(point) and (point - model.point_along(fitted.cap, on_cap)).length() <= error
+  expect room > -error and with_shoulder.cap == fitted.cap
+  expect with_shoulder.shoulder_notch is some(point)
+    and (point - model.point_along(fitted.cap, on_cap)).length() <= error
 }
 
 fn on_grid(point: Point, places: Places) -> Point {
@@ -205,17 +202,17 @@ test "a rounded cap keeps the rules, and is the plain rounding if that does" (
   plain = curve_on_grid(exact.cap, places)
   is_plain_sound = room_left(request, plain) > error
     and (exact.front_notch - exact.back_notch).length() > 5 * last_place
-  marked = rounding.round(request, exact, places) catch _ {
+  rounded = rounding.round(request, exact, places) catch _ {
     expect not is_plain_sound
     return
   }
 
-  curve = marked.fit.cap
+  curve = rounded.cap
   expect curve == plain or not is_plain_sound
   expect curve.points.all(point => point == on_grid(point, places))
   expect curve.start() == draft.start() and curve.end() == draft.end()
   expect room_left(request, curve) >= -error
-  expect_figures_and_notches(request, marked.fit, error)
+  expect_figures_and_notches(request, rounded, error)
 }
 
 // At more places, rounding changes a length by less than the model can tell.
@@ -254,7 +251,7 @@ test "if an allowed height rounds to a cap that keeps the rules, there's a cap" 
     notches: Notches { front: length / 4, back: length / 3 },
   }
 
-  fitted = answer.work_out(request, places, none).marked.fit
+  fitted = answer.work_out(request, places, none).fit
   expect fitted.cap == curve_on_grid(fitted.cap, places)
   expect room_left(request, fitted.cap) >= -error
   expect_figures_and_notches(request, fitted, error)

@@ -6,15 +6,11 @@ import ./arc_length { Length }
 import ./cap
 import ./crossing
 import ./decimals { Places }
-import ./fitting { Fit }
+import ./fitting { Fit, Measured }
 import ./refusal { Harm, Refusal }
 import ./request { HeightRange, Request }
 import ./search
-import ./shoulder
 import ./spline { Point, Spline }
-
-// A fit with all of its notches.
-pub data Marked { fit: Fit, shoulder_notch: Point? }
 
 // As in a fit, a height is only good to this share of the cap's length.
 const noise_share = 1e-9
@@ -29,18 +25,18 @@ const segments_to_check = 4000
 
 // Rounds the cap of `exact`, or if that would spoil it, the draft at a height that's found to
 // survive. The figures and notches are the rounded cap's, and are only rounded as they're written.
-pub fn round(request: Request, exact: Fit, places: Places) -> Marked {
+pub fn round(request: Request, exact: Fit, places: Places) -> Fit {
   claim if succeeds { is_sound_rounding(request, result, places) }
 
   // What's rounded is the fit that was given, or the draft at another allowed height.
   spec plain = rounded_curve(exact.cap, places)
   claim if succeeds {
-    identical(result.fit.cap, plain) or is_rounded_draft(request, result.fit.cap, places)
+    identical(result.cap, plain) or is_rounded_draft(request, result.cap, places)
   }
 
   // If the fit survives rounding, it's the one that's used.
   claim if checked(request, fitting.length_of_all(request.armhole), plain, places) succeeds {
-    succeeds and identical(result.fit.cap, plain)
+    succeeds and identical(result.cap, plain)
   }
 
   // But for its notches, a cap is only refused if rounding it does break a rule.
@@ -55,11 +51,11 @@ pub fn round(request: Request, exact: Fit, places: Places) -> Marked {
 }
 
 // Looks for a rounded cap that keeps the rules, though the first cap met with this `refusal`.
-pub fn round_despite(request: Request, refusal: Refusal, places: Places) -> Marked? {
-  claim if result is some(marked) {
+pub fn round_despite(request: Request, refusal: Refusal, places: Places) -> Fit? {
+  claim if result is some(fit) {
     refusal.is_for_one_cap()
-      and is_sound_rounding(request, marked, places)
-      and is_rounded_draft(request, marked.fit.cap, places)
+      and is_sound_rounding(request, fit, places)
+      and is_rounded_draft(request, fit.cap, places)
   }
 
   if not refusal.is_for_one_cap() { return none }
@@ -74,10 +70,10 @@ pub fn round_despite(request: Request, refusal: Refusal, places: Places) -> Mark
   at_another_height(request, fitting.armhole_length(request.armhole), places)
 }
 
-fn at_another_height(request: Request, armhole: Length, places: Places) -> Marked? {
+fn at_another_height(request: Request, armhole: Length, places: Places) -> Fit? {
   proved require identical(armhole, fitting.length_of_all(request.armhole))
-  claim if result is some(marked) {
-    is_sound_rounding(request, marked, places) and is_rounded_draft(request, marked.fit.cap, places)
+  claim if result is some(fit) {
+    is_sound_rounding(request, fit, places) and is_rounded_draft(request, fit.cap, places)
   }
 
   // The ends are the same at every height.
@@ -126,24 +122,24 @@ fn longest(request: Request, armhole: Length) -> F64 {
 }
 
 // Accepts a rounded curve only if it keeps the rules, and then measures it and finds its notches.
-fn checked(request: Request, armhole: Length, curve: Spline, places: Places) -> Marked {
+fn checked(request: Request, armhole: Length, curve: Spline, places: Places) -> Fit {
   proved require identical(armhole, fitting.length_of_all(request.armhole))
   claim if succeeds {
-    identical(result.fit.cap, curve) and is_sound_rounding(request, result, places)
+    identical(result.cap, curve) and is_sound_rounding(request, result, places)
   }
 
   claim if fails harm { harm is :notches_meet or breaks_rule(request, curve) }
 
   length = check_cap(request, armhole, curve)
 
-  fit = fitting.marked_out(request, armhole, curve, length, cap.height(curve))
-  shoulder_notch = shoulder.notch(request, fit) catch _ { fail Harm.notches_meet }
+  measured = Measured { cap: curve, height: cap.height(curve), length, armhole }
+  fit = fitting.marked_out(request, measured) catch _ { fail Harm.notches_meet }
 
   (front, back) = (rounded_point(fit.front_notch, places), rounded_point(fit.back_notch, places))
-  middle = shoulder_notch.map(notch => rounded_point(notch, places))
+  middle = fit.shoulder_notch.map(notch => rounded_point(notch, places))
   if front == back or middle == front or middle == back { fail Harm.notches_meet }
 
-  Marked { fit, shoulder_notch }
+  fit
 }
 
 // Returns the curve's length, if it keeps the rules.
@@ -202,11 +198,11 @@ fn rounded_point(point: Point, places: Places) -> Point {
 
 // Rounding hasn't cost the cap its fit, or put two notches on one point. The figures and the
 // notches are found on the cap that they come with, so the sheet's marks start on the seam.
-spec fn is_sound_rounding(request: Request, marked: Marked, places: Places) -> Bool {
-  keeps_rules(request, marked.fit.cap)
-    and has_notches_apart(marked, places)
-    and has_own_figures(request, marked.fit)
-    and has_own_notches(request, marked)
+spec fn is_sound_rounding(request: Request, fit: Fit, places: Places) -> Bool {
+  keeps_rules(request, fit.cap)
+    and has_notches_apart(fit, places)
+    and has_own_figures(request, fit)
+    and fitting.has_true_notches(request, fit)
 }
 
 spec fn keeps_rules(request: Request, curve: Spline) -> Bool {
@@ -238,17 +234,11 @@ spec fn has_own_figures(request: Request, fit: Fit) -> Bool {
   identical(fit.height, cap.height(fit.cap)) and fitting.has_true_figures(request, fit)
 }
 
-spec fn has_own_notches(request: Request, marked: Marked) -> Bool {
-  fitting.has_true_notches(request.notches, marked.fit)
-    and shoulder.notch(request, marked.fit) returns notch
-    and identical(notch, marked.shoulder_notch)
-}
-
-spec fn has_notches_apart(marked: Marked, places: Places) -> Bool {
-  front = rounded_point(marked.fit.front_notch, places)
-  back = rounded_point(marked.fit.back_notch, places)
+spec fn has_notches_apart(fit: Fit, places: Places) -> Bool {
+  front = rounded_point(fit.front_notch, places)
+  back = rounded_point(fit.back_notch, places)
   front != back
-    and if marked.shoulder_notch is some(notch) {
+    and if fit.shoulder_notch is some(notch) {
       rounded_point(notch, places) != front and rounded_point(notch, places) != back
     }
 }

@@ -23,7 +23,7 @@ pub data Drawing {
 
 const longest_mm = 3000.0
 
-pub fn draw(sheet: Sheet, fit: Fit, shoulder_notch: Point?) -> Drawing {
+pub fn draw(sheet: Sheet, fit: Fit) -> Drawing {
   // The seam and the notches are the fit's own, and all of them are moved alike.
   spec placement = placement_of(fit.cap, sheet.unit)
   claim if succeeds {
@@ -35,7 +35,10 @@ pub fn draw(sheet: Sheet, fit: Fit, shoulder_notch: Point?) -> Drawing {
   claim if succeeds {
     identical(result.front.start, placement.on_sheet(fit.front_notch))
       and identical(result.back.start, placement.on_sheet(fit.back_notch))
-      and identical(result.shoulder?.start, shoulder_notch.map(notch => placement.on_sheet(notch)))
+      and identical(
+        result.shoulder?.start,
+        fit.shoulder_notch.map(notch => placement.on_sheet(notch)),
+      )
   }
 
   // No cutting line skips its checks, which are against that seam and the allowance in millimeters.
@@ -65,7 +68,7 @@ pub fn draw(sheet: Sheet, fit: Fit, shoulder_notch: Point?) -> Drawing {
     cut,
     front: mark(place.on_sheet(fit.front_notch), tree),
     back: mark(place.on_sheet(fit.back_notch), tree),
-    shoulder: shoulder_notch.map(notch => mark(place.on_sheet(notch), tree)),
+    shoulder: fit.shoulder_notch.map(notch => mark(place.on_sheet(notch), tree)),
     unit: sheet.unit,
   }
 }

@@ -1,38 +1,38 @@
 // Places the notch that meets the shoulder seam. It's marked on a cap that's already fitted, so it
 // has no say in the height.
 import ./arc_length
-import ./fitting { Fit }
 import ./refusal { Refusal, Seam }
 import ./request { Notches, Request, Shoulder }
-import ./spline { Point }
+import ./spline { Point, Spline }
 
 // Notches that are closer than this share of the seam's length may only differ by rounding.
 const rounding_share = 1e-9
 
 // Returns none if the pattern doesn't ask for a shoulder notch.
-pub fn notch(request: Request, fit: Fit) -> Point? {
+pub fn notch(request: Request, cap: Spline, cap_length: F64, armhole_length: F64) -> Point? {
+  spec ease = cap_length - armhole_length
   claim if request.shoulder is none { succeeds and result is none }
 
   // It's walked to from the front underarm, past the armhole's front and its share of the ease.
   claim if succeeds and request.shoulder is some(asked) {
     result is not none
-      and identical(result, arc_length.point_along(fit.cap, on_cap(request, asked, fit)))
+      and identical(result, arc_length.point_along(cap, on_cap(request, asked, ease)))
   }
 
   // It's never on or beyond another notch, on either of the edges that are sewn together.
   claim if succeeds and request.shoulder is some(asked) {
     (front, back) = (request.notches.front, request.notches.back)
-    front < on_armhole(request, asked) < fit.armhole_length - back
-      and front < on_cap(request, asked, fit) < fit.cap_length - back
+    front < on_armhole(request, asked) < armhole_length - back
+      and front < on_cap(request, asked, ease) < cap_length - back
   }
 
   // It's only refused if it isn't clear of them, on the seam that the refusal names.
   claim if fails refusal {
     request.shoulder is some(asked) and match refusal {
       :shoulder_outside(:armhole, distance, _, _) => identical(distance, on_armhole(request, asked))
-        and not is_clear(request.notches, distance, fit.armhole_length)
-      :shoulder_outside(:cap, distance, _, _) => identical(distance, on_cap(request, asked, fit))
-        and not is_clear(request.notches, distance, fit.cap_length)
+        and not is_clear(request.notches, distance, armhole_length)
+      :shoulder_outside(:cap, distance, _, _) => identical(distance, on_cap(request, asked, ease))
+        and not is_clear(request.notches, distance, cap_length)
       else => false
     }
   }
@@ -40,12 +40,12 @@ pub fn notch(request: Request, fit: Fit) -> Point? {
   shoulder = try request.shoulder
   pieces = request.armhole[..shoulder.front_pieces]
   front_length = arc_length.total(pieces.map(piece => arc_length.measure(piece))).estimate()
-  check_between(request.notches, :armhole, front_length, fit.armhole_length)
+  check_between(request.notches, :armhole, front_length, armhole_length)
 
-  along_cap = front_length + shoulder.front_share * (fit.cap_length - fit.armhole_length)
-  check_between(request.notches, :cap, along_cap, fit.cap_length)
+  along_cap = front_length + shoulder.front_share * (cap_length - armhole_length)
+  check_between(request.notches, :cap, along_cap, cap_length)
 
-  point = arc_length.point_along(fit.cap, along_cap)
+  point = arc_length.point_along(cap, along_cap)
     else panic("a shoulder that was checked is past the cap's end")
   point
 }
@@ -64,8 +64,8 @@ spec fn on_armhole(request: Request, asked: Shoulder) -> F64 {
   arc_length.total(front.map(piece => arc_length.measure(piece))).estimate()
 }
 
-spec fn on_cap(request: Request, asked: Shoulder, fit: Fit) -> F64 {
-  on_armhole(request, asked) + asked.front_share * (fit.cap_length - fit.armhole_length)
+spec fn on_cap(request: Request, asked: Shoulder, ease: F64) -> F64 {
+  on_armhole(request, asked) + asked.front_share * ease
 }
 
 spec fn is_clear(notches: Notches, distance: F64, length: F64) -> Bool {

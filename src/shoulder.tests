@@ -1,4 +1,5 @@
 import ./expectations { is_at }
+import ./fitting
 import ./model { straight }
 import ./samples { tent }
 
@@ -12,7 +13,7 @@ fn in_three_pieces(front_pieces: Int, front_share: F64) -> Request {
 }
 
 fn fitted_notch(request: Request) -> Point {
-  notch(request, fitting.fit(request)) else panic("no shoulder was asked for")
+  fitting.fit(request).shoulder_notch else panic("no shoulder was asked for")
 }
 
 test "the notch is past the front by the front's share of the ease" {
