@@ -39,6 +39,9 @@ pub fn measure(curve: Spline, within: F64 = 0.0) -> Length {
   total(segments.map(segment => measure_segment(segment, within / F64(segments.size))))
 }
 
+// Measures each curve as closely as it can be, and adds them up.
+pub fn measure_all(curves: [Spline]) -> Length { total(curves.map(curve => measure(curve))) }
+
 // Returns the point that's `distance` along the curve from its start, or none if the curve ends
 // first.
 pub fn point_along(curve: Spline, distance: F64) -> Point? {

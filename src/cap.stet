@@ -42,6 +42,13 @@ fn reaches(cap: Spline) -> (F64, F64) {
   (highest.abs(), lowest.abs())
 }
 
+// A cap with the height that it's drawn at, which a search only needs to find once.
+pub type Draft { curve: read Spline, height: F64 }
+
+pub fn Draft.new(curve: Spline) -> Draft { Draft { curve, height: height(curve) } }
+
+pub fn Draft.at(self, wanted: F64) -> Spline { stretched(@curve, wanted / @height) }
+
 // Multiplies each point's distance from the underarm line. Stretching the control points stretches
 // the curve exactly, so a smooth joint stays smooth.
 pub fn stretched(cap: Spline, factor: F64) -> Spline {

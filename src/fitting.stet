@@ -3,7 +3,7 @@
 part fitting_rules
 
 import ./arc_length { Length }
-import ./cap
+import ./cap { Draft }
 import ./crossing
 import ./refusal { Miss, Refusal, Seam }
 import ./request { Distance, HeightRange, Notches, Request }
@@ -184,8 +184,8 @@ fn first_fallback(request: Request, armhole: Length) -> Measured? {
 
 // Another length within the tolerance may open a fold, or leave room for the notches.
 fn may_another_length_fit(request: Request, armhole: Length, refusal: Refusal) -> Bool {
-  longest = armhole.high + request.ease + request.tolerance
-  refusal is :fit_crosses(_, _) or (refusal is :notches_overlap(_, reach, _) and reach < longest)
+  refusal is :fit_crosses(_, _)
+    or (refusal is :notches_overlap(_, reach, _) and reach < request.longest(armhole))
 }
 
 // Reshapes the draft to one height, and accepts the result only if it passes every check.
@@ -198,7 +198,7 @@ fn reshape_to(request: Request, armhole: Length, height: F64) -> Measured {
 
   claim if fails refusal { is_true_of_cap(request, height, refusal) }
 
-  curve = cap.stretched(request.cap, height / cap.height(request.cap))
+  curve = Draft(request.cap).at(height)
   length = arc_length.measure(curve)
 
   // Far from the origin, coordinates can be too coarse to hold the height that was chosen. This
@@ -228,7 +228,7 @@ pub fn marked_out(request: Request, measured: Measured) -> Fit {
     shoulder_notch,
     armhole_length,
     cap_length,
-    error: cap_length - armhole_length - request.ease,
+    error: request.error_of(measured.length, measured.armhole).estimate,
   }
 }
 
@@ -251,7 +251,7 @@ fn check_armhole(pieces: [Spline]) {
 pub fn armhole_length(pieces: [Spline]) -> Length {
   claim identical(result, length_of_all(pieces))
 
-  arc_length.total(pieces.map(piece => arc_length.measure(piece)))
+  arc_length.measure_all(pieces)
 }
 
 fn check_draft(draft: Spline) {
@@ -263,7 +263,7 @@ fn check_draft(draft: Spline) {
 fn nearest_height(request: Request, armhole: Length) -> F64 {
   claim is_nearest(request, result, armhole.estimate() + request.ease, request.tolerance * 0.1)
 
-  height_for(request, armhole.estimate() + request.ease, request.tolerance * share_of_tolerance)
+  height_for(request, request.target(armhole), request.tolerance * share_of_tolerance)
 }
 
 // Each search stops a little inside its limit, so that its own error can't take the cap past that.
@@ -289,14 +289,14 @@ fn fallback_height(request: Request, armhole: Length, fallback: Fallback) -> F64
     :off_by(share) => {
       aim = (armhole.high + max(request.ease + request.tolerance, 0)) * rounding_share
       slack = max(request.tolerance - 3 * aim, 0)
-      height_for(request, armhole.estimate() + request.ease + slack * share, aim)
+      height_for(request, request.target(armhole) + slack * share, aim)
     }
     :as_drawn => {
       (drawn, range) = (cap.height(request.cap), request.cap_height)
       if drawn > range.max { range.max } else if drawn >= range.min { drawn } else { range.min }
     }
     :just_past_notches => {
-      reach = request.notches.front + request.notches.back
+      reach = request.notches.reach()
       aim = reach * rounding_share
       height_for(request, reach + 3 * aim, aim)
     }
@@ -306,7 +306,7 @@ fn fallback_height(request: Request, armhole: Length, fallback: Fallback) -> F64
 // Returns allowed heights that span all of those at which the cap is within `margin` of the armhole
 // plus ease. They may span a little more, since finding them closely is slow on a large cap.
 pub fn heights_within(request: Request, armhole: Length, margin: F64) -> HeightRange {
-  (target, aim) = (armhole.estimate() + request.ease, margin * share_of_tolerance)
+  (target, aim) = (request.target(armhole), margin * share_of_tolerance)
   HeightRange {
     min: height_for(request, target - margin - aim, aim),
     max: height_for(request, target + margin + aim, aim),
@@ -317,28 +317,26 @@ pub fn heights_within(request: Request, armhole: Length, margin: F64) -> HeightR
 fn height_for(request: Request, target: F64, aim: F64) -> F64 {
   claim is_nearest(request, result, target, aim)
 
-  draft = request.cap
-  draft_height = cap.height(draft)
+  draft = Draft(request.cap)
   search.best_height(request.cap_height, aim, tried => {
-    arc_length.measure(cap.stretched(draft, tried / draft_height), within: aim).estimate() - target
+    arc_length.measure(draft.at(tried), within: aim).estimate() - target
   })
 }
 
 // Passes only if the cap fits wherever in their bounds the two true lengths are, and calls it too
 // short or too long only if it surely is.
 fn check_length(request: Request, height: F64, length: Length, armhole: Length) {
-  least_error = length.low - armhole.high - request.ease
-  most_error = length.high - armhole.low - request.ease
-  if -request.tolerance <= least_error and most_error <= request.tolerance { return }
+  error = request.error_of(length, armhole)
+  if error.is_surely_within(request.tolerance) { return }
 
-  miss = Miss { height, length: length.estimate(), target: armhole.estimate() + request.ease }
-  if height == request.cap_height.max and most_error < 0 {
-    if most_error < -request.tolerance { fail Refusal.too_short(miss) }
+  miss = Miss { height, length: length.estimate(), target: request.target(armhole) }
+  if height == request.cap_height.max and error.most < 0 {
+    if error.most < -request.tolerance { fail Refusal.too_short(miss) }
     fail Refusal.too_close_to_call(miss)
   }
 
-  if height == request.cap_height.min and least_error > 0 {
-    if least_error > request.tolerance { fail Refusal.too_long(miss) }
+  if height == request.cap_height.min and error.least > 0 {
+    if error.least > request.tolerance { fail Refusal.too_long(miss) }
     fail Refusal.too_close_to_call(miss)
   }
 
@@ -346,7 +344,7 @@ fn check_length(request: Request, height: F64, length: Length, armhole: Length) 
 }
 
 fn check_notches(notches: Notches, seam: Seam, length: Length) {
-  reach = notches.front + notches.back
+  reach = notches.reach()
   if not (reach < length.low) { fail Refusal.notches_overlap(seam, reach, length.estimate()) }
 }
 

@@ -1,5 +1,6 @@
 // What the patternmaker asks for. Every length is in the same unit, whichever they choose.
 import json { Json }
+import ./arc_length { Length }
 import ./spline { Spline }
 
 // Lengths are squared, which would overflow for numbers much larger than these.
@@ -11,6 +12,9 @@ pub data HeightRange { min: Distance, max: Distance } where min <= max, "min is 
 
 // Each is a distance along the seam from its own underarm end, on the armhole and the cap alike.
 pub data Notches { front: Distance, back: Distance }
+
+// A seam has to be longer than this to leave any of it between the notches.
+pub fn Notches.reach(self) -> F64 { @front + @back }
 
 pub type PieceCount = Int where it >= 1, "must be at least 1"
 pub type Share = F64 where 0 <= it <= 1, "must be from 0 to 1"
@@ -46,4 +50,30 @@ pub data Request {
 
 pub fn leaves_a_back(shoulder: Shoulder?, piece_count: Int) -> Bool {
   if shoulder is some(asked) { asked.front_pieces < piece_count } else { true }
+}
+
+// The length that the cap should have.
+pub fn Request.target(self, armhole: Length) -> F64 { armhole.estimate() + @ease }
+
+// No cap that fits is longer than this.
+pub fn Request.longest(self, armhole: Length) -> F64 { armhole.high + @ease + @tolerance }
+
+// How much too long a cap is. Its length and the armhole's are only known between bounds, so the
+// truth is between `least` and `most`.
+pub data LengthError { least: F64, estimate: F64, most: F64 }
+
+pub fn Request.error_of(self, length: Length, armhole: Length) -> LengthError {
+  LengthError {
+    least: length.low - armhole.high - @ease,
+    estimate: length.estimate() - armhole.estimate() - @ease,
+    most: length.high - armhole.low - @ease,
+  }
+}
+
+pub fn LengthError.is_surely_within(self, tolerance: F64) -> Bool {
+  -tolerance <= @least and @most <= tolerance
+}
+
+pub fn LengthError.is_surely_beyond(self, tolerance: F64) -> Bool {
+  @most < -tolerance or @least > tolerance
 }

@@ -3,7 +3,7 @@ part rounding_heights
 
 import math
 import ./arc_length { Length }
-import ./cap
+import ./cap { Draft }
 import ./crossing
 import ./decimals { Places }
 import ./fitting { Fit, Measured }
@@ -80,11 +80,12 @@ fn at_another_height(request: Request, armhole: Length, places: Places) -> Fit? 
   check_ends(request, rounded_curve(request.cap, places)) catch _ { return none }
 
   segment_count = request.cap.segments().size + request.armhole.sum(piece => piece.segments().size)
+  draft = Draft(request.cap)
   var tried = List<Spline>()
   for height in heights_to_try(request, armhole, places) {
     if tried.size >= max(segments_to_check / segment_count, 1) { break }
 
-    curve = rounded_draft(request, height, places)
+    curve = rounded_curve(draft.at(height), places)
     if tried.has(curve) or is_plainly_spoiled(request, armhole, curve) { continue }
 
     tried.push(curve)
@@ -98,9 +99,9 @@ fn at_another_height(request: Request, armhole: Length, places: Places) -> Fit? 
 fn is_plainly_spoiled(request: Request, armhole: Length, curve: Spline) -> Bool {
   if is_plainly_off(request, armhole, curve) { return true }
 
-  length = arc_length.measure(curve, within: longest(request, armhole) * finest_rough_share)
+  length = arc_length.measure(curve, within: request.longest(armhole) * finest_rough_share)
   check_shape(request, curve, length) catch _ { return true }
-  length.high <= request.notches.front + request.notches.back
+  length.high <= request.notches.reach()
 }
 
 // Rounding makes a cap of many segments jagged, and so slow to measure closely. Rough bounds are
@@ -109,16 +110,11 @@ fn is_plainly_off(request: Request, armhole: Length, curve: Spline) -> Bool {
   claim if result { is_surely_off(request, armhole, curve) }
 
   for share in [1e-2, 1e-4, finest_rough_share] {
-    length = arc_length.measure(curve, within: longest(request, armhole) * share)
-    if length.high - armhole.low - request.ease < -request.tolerance { return true }
-    if length.low - armhole.high - request.ease > request.tolerance { return true }
+    length = arc_length.measure(curve, within: request.longest(armhole) * share)
+    if request.error_of(length, armhole).is_surely_beyond(request.tolerance) { return true }
   }
 
   false
-}
-
-fn longest(request: Request, armhole: Length) -> F64 {
-  armhole.high + request.ease + request.tolerance
 }
 
 // Accepts a rounded curve only if it keeps the rules, and then measures it and finds its notches.
@@ -153,19 +149,16 @@ fn check_cap(request: Request, armhole: Length, curve: Spline) -> Length {
 
   check_ends(request, curve)
   if is_plainly_off(request, armhole, curve) {
-    rough = arc_length.measure(curve, within: longest(request, armhole) * reported_share)
-    fail Harm.misses_length(rough.estimate() - armhole.estimate() - request.ease)
+    rough = arc_length.measure(curve, within: request.longest(armhole) * reported_share)
+    fail Harm.misses_length(request.error_of(rough, armhole).estimate)
   }
 
   length = arc_length.measure(curve)
-  least_error = length.low - armhole.high - request.ease
-  most_error = length.high - armhole.low - request.ease
-  if not (-request.tolerance <= least_error and most_error <= request.tolerance) {
-    fail Harm.misses_length(length.estimate() - armhole.estimate() - request.ease)
-  }
+  error = request.error_of(length, armhole)
+  if not error.is_surely_within(request.tolerance) { fail Harm.misses_length(error.estimate) }
 
   check_shape(request, curve, length)
-  if not (request.notches.front + request.notches.back < length.low) { fail Harm.notches_meet }
+  if not (request.notches.reach() < length.low) { fail Harm.notches_meet }
 
   length
 }
@@ -182,10 +175,6 @@ fn check_shape(request: Request, curve: Spline, length: Length) {
   if not (range.min - height <= noise) { fail Harm.too_low(range.min - height) }
 
   if crossing.find(curve) is some(near) { fail Harm.crosses(near) }
-}
-
-fn rounded_draft(request: Request, height: F64, places: Places) -> Spline {
-  rounded_curve(cap.stretched(request.cap, height / cap.height(request.cap)), places)
 }
 
 fn rounded_curve(curve: Spline, places: Places) -> Spline {

@@ -37,10 +37,10 @@ fn heights_to_try(request: Request, armhole: Length, places: Places) -> List<F64
 
 // Goes by the rounded cap's length, which is well above the cap's own if it has many segments.
 fn likeliest_height(request: Request, armhole: Length, range: HeightRange, places: Places) -> F64 {
-  target = armhole.estimate() + request.ease
+  (draft, target) = (Draft(request.cap), request.target(armhole))
   aim = max(request.tolerance / 10, target * finest_rough_share)
   search.best_height(range, aim, height => {
-    arc_length.measure(rounded_draft(request, height, places), within: aim).estimate() - target
+    arc_length.measure(rounded_curve(draft.at(height), places), within: aim).estimate() - target
   })
 }
 

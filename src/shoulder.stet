@@ -38,8 +38,7 @@ pub fn notch(request: Request, cap: Spline, cap_length: F64, armhole_length: F64
   }
 
   shoulder = try request.shoulder
-  pieces = request.armhole[..shoulder.front_pieces]
-  front_length = arc_length.total(pieces.map(piece => arc_length.measure(piece))).estimate()
+  front_length = arc_length.measure_all(request.armhole[..shoulder.front_pieces]).estimate()
   check_between(request.notches, :armhole, front_length, armhole_length)
 
   along_cap = front_length + shoulder.front_share * (cap_length - armhole_length)
