@@ -12,8 +12,8 @@ pub data Length { low: F64, high: F64 }
 // The closest that the bounds are brought, as a share of the control polygon's length.
 const finest_share = 1e-10
 
-// Each halving and each sum rounds by about 1e-16 of the polygon's length, so this is ample.
-const rounding_share = 1e-13
+// Each halving and each sum is off by about 1e-16 of the polygon's length, so this is ample.
+const padding_share = 1e-13
 
 // Distances below 1e-154 are lost when they're squared, so nothing is measured closer than this.
 const smallest_length = 1e-120
@@ -25,7 +25,7 @@ const max_halvings = 48
 // For a cubic, this is far nearer to the truth than either bound is.
 pub fn Length.estimate(self) -> F64 { (@low + @high) / 2 }
 
-// Adds up lengths without letting rounding build up over a long list.
+// Adds up lengths without letting noise build up over a long list.
 pub fn total(lengths: [Length]) -> Length {
   Length {
     low: math.exact_sum(lengths.map(length => length.low)),
@@ -82,11 +82,11 @@ fn point_in_segment(segment: Segment, distance: F64) -> Point {
 fn measure_segment(segment: Segment, within: F64) -> Length {
   legs = Legs.of(segment)
   length = legs.measure(max(within, legs.closest_gap()), max_halvings)
-  rounding = legs.bounds().high * rounding_share + smallest_length
-  Length { low: length.low - rounding, high: length.high + rounding }
+  padding = legs.bounds().high * padding_share + smallest_length
+  Length { low: length.low - padding, high: length.high + padding }
 }
 
-// The sides of a control polygon. Halving these, and not its corners, keeps rounding in proportion
+// The sides of a control polygon. Halving these, and not its corners, keeps noise in proportion
 // to each small piece, however far it is from the origin.
 data Legs { first: Point, second: Point, third: Point }
 

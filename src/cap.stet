@@ -2,6 +2,7 @@
 //
 // Both go by the underarm line, which joins the cap's ends. So a cap may be drawn at any angle, and
 // on either side of that line.
+import ./noise
 import ./spline { Point, Spline }
 
 // Returns the distance between the underarm ends.
@@ -13,15 +14,11 @@ pub fn height(cap: Spline) -> F64 {
   max(left, right)
 }
 
-// Sides that differ by under this share of the cap's size tie, since turning it can round that
-// much.
-const tie_share = 1e-9
-
 // Returns the unit vector from the underarm line to the side that gives the height, or to the left
-// on a tie.
+// if they only differ by noise.
 pub fn toward_crown(cap: Spline) -> Point {
   (left, right) = reaches(cap)
-  if right - left > max(width(cap), right) * tie_share { -upward(cap) } else { upward(cap) }
+  if right - left > max(width(cap), right) * noise.share { -upward(cap) } else { upward(cap) }
 }
 
 // Returns how far the curve gets to the left and the right of the line, going from front to back.
@@ -32,7 +29,7 @@ fn reaches(cap: Spline) -> (F64, F64) {
   for index, segment in segments {
     var rises = segment.points().map(point => (point - cap.start()).dot(up))
 
-    // The far end is on the line, and a stretch leaves it there, so its rounding mustn't count.
+    // The far end is on the line, and a stretch leaves it there, so its noise mustn't count.
     if index == segments.size - 1 { rises[3] = 0 }
     (low, high) = extremes(rises)
     lowest = min(lowest, low)
@@ -65,7 +62,7 @@ pub fn stretched(cap: Spline, factor: F64) -> Spline {
   points = List.filled_by(cap.points.size, index => {
     point = cap.points[index]
 
-    // The ends are on the line, but rounding would move them.
+    // The ends are on the line, but noise would move them.
     if index == 0 or index == last { point } else { moved(point, cap.start(), up, factor) }
   })
 
@@ -113,7 +110,7 @@ fn extremes(values: [F64]) -> (F64, F64) {
   (low, high)
 }
 
-// Rounding can only be bounded for numbers of a known size. This is 10 m, if they're millimeters.
+// Noise can only be bounded for numbers of a known size. This is 10 m, if they're millimeters.
 pub spec fn is_on_table(point: Point) -> Bool { point.x.abs() <= 1e4 and point.y.abs() <= 1e4 }
 
 // A stretch moves no point sideways, and multiplies each one's distance from the underarm line by

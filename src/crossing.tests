@@ -1,7 +1,7 @@
 import random
 import ./model { Scribble, curve, polyline }
 
-// Each case is also tried turned, moved and resized, which brings in rounding.
+// Each case is also tried turned, moved and resized, which brings in noise.
 fn find_in_each_position(shape: Spline) -> Point? {
   angle: F64 = each(0.0, 0.7, 2.0)
   scale: F64 = each(1.0, 1e-20, 3e20)

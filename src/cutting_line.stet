@@ -26,7 +26,7 @@ const least_allowance = 0.05
 const touching_gap = 2e-6
 const loop_gap = 1e-4
 
-// A handle that's under this share of the seam's length is put down to rounding.
+// A handle that's under this share of the seam's length is put down to noise.
 const speck = 1e-6
 
 pub fn trace(seam: Spline, allowance: F64) -> Polyline {

@@ -5,6 +5,7 @@ part fitting_rules
 import ./arc_length { Length }
 import ./cap { Draft }
 import ./crossing
+import ./noise
 import ./refusal { Miss, Refusal, Seam }
 import ./request { Distance, HeightRange, Notches, Request }
 import ./search
@@ -49,9 +50,6 @@ const fallbacks: List<Fallback> = [
   :just_past_notches,
 ]
 
-// A height that's under this share of a cap's width or length is put down to rounding.
-const rounding_share = 1e-9
-
 // The square of anything much narrower would be lost.
 const smallest_width = 1e-100
 
@@ -74,7 +72,7 @@ pub fn fit(request: Request) -> Fit {
       and request.cap_height.min <= result.height <= request.cap_height.max
   }
 
-  // The curve really has the height that's reported, but for rounding.
+  // The curve really has the height that's reported, but for noise.
   claim if succeeds { has_height(result.cap, result.height) }
 
   // Each notch is walked to along the fitted cap.
@@ -203,7 +201,7 @@ fn reshape_to(request: Request, armhole: Length, height: F64) -> Measured {
 
   // Far from the origin, coordinates can be too coarse to hold the height that was chosen. This
   // comes first, since the length of such a curve says nothing about that height.
-  is_at_height = (cap.height(curve) - height).abs() <= length.high * rounding_share
+  is_at_height = (cap.height(curve) - height).abs() <= length.high * noise.share
   if not is_at_height { fail Refusal.too_far_from_origin(height) }
 
   check_length(request, height, length, armhole)
@@ -256,7 +254,7 @@ pub fn armhole_length(pieces: [Spline]) -> Length {
 
 fn check_draft(draft: Spline) {
   if cap.width(draft) < smallest_width { fail Refusal.no_width }
-  if cap.height(draft) <= cap.width(draft) * rounding_share { fail Refusal.flat_draft }
+  if cap.height(draft) <= cap.width(draft) * noise.share { fail Refusal.flat_draft }
   if crossing.find(draft) is some(near) { fail Refusal.draft_crosses(near) }
 }
 
@@ -287,7 +285,7 @@ fn fallback_height(request: Request, armhole: Length, fallback: Fallback) -> F64
 
   match fallback {
     :off_by(share) => {
-      aim = (armhole.high + max(request.ease + request.tolerance, 0)) * rounding_share
+      aim = (armhole.high + max(request.ease + request.tolerance, 0)) * noise.share
       slack = max(request.tolerance - 3 * aim, 0)
       height_for(request, request.target(armhole) + slack * share, aim)
     }
@@ -297,7 +295,7 @@ fn fallback_height(request: Request, armhole: Length, fallback: Fallback) -> F64
     }
     :just_past_notches => {
       reach = request.notches.reach()
-      aim = reach * rounding_share
+      aim = reach * noise.share
       height_for(request, reach + 3 * aim, aim)
     }
   }

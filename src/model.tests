@@ -28,7 +28,7 @@ pub fn Scribble.curve(self) -> Spline {
 }
 
 // Returns points along the curve, from the Bernstein polynomials. They weigh offsets from the
-// start, so that rounding can't make a curve that stands still seem to move.
+// start, so that noise can't make a curve that stands still seem to move.
 pub fn samples(shape: Spline, per_segment: Int = 4000) -> List<Point> {
   points = shape.points
   var found: List<Point> = [points[0]]

@@ -10,7 +10,7 @@ import ./spline { Point }
 
 // A tip is this much nearer than the distance before it's blocked, or its own edge could block it.
 // That's ample for coordinates of a few thousand.
-const rounding = 1e-10
+const noise_margin = 1e-10
 
 const bisections = 32
 
@@ -107,5 +107,5 @@ fn Offset.first_clear(self, from: Spoke, to: Spoke) -> Spoke? {
 }
 
 fn Offset.is_blocked(self, spoke: Spoke, obstacle: Edge) -> Bool {
-  obstacle.distance_to(@tip(spoke)) < @distance - rounding
+  obstacle.distance_to(@tip(spoke)) < @distance - noise_margin
 }

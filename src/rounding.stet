@@ -7,13 +7,11 @@ import ./cap { Draft }
 import ./crossing
 import ./decimals { Places }
 import ./fitting { Fit, Measured }
+import ./noise
 import ./refusal { Harm, Refusal }
 import ./request { HeightRange, Request }
 import ./search
 import ./spline { Point, Spline }
-
-// As in a fit, a height is only good to this share of the cap's length.
-const noise_share = 1e-9
 
 // These shares of the length take a hundredth and a tenth of the time of the closest measurement.
 const finest_rough_share = 1e-6
@@ -170,9 +168,9 @@ fn check_ends(request: Request, curve: Spline) {
 
 fn check_shape(request: Request, curve: Spline, length: Length) {
   (height, range) = (cap.height(curve), request.cap_height)
-  noise = length.high * noise_share
-  if not (height - range.max <= noise) { fail Harm.too_high(height - range.max) }
-  if not (range.min - height <= noise) { fail Harm.too_low(range.min - height) }
+  margin = length.high * noise.share
+  if not (height - range.max <= margin) { fail Harm.too_high(height - range.max) }
+  if not (range.min - height <= margin) { fail Harm.too_low(range.min - height) }
 
   if crossing.find(curve) is some(near) { fail Harm.crosses(near) }
 }

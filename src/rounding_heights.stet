@@ -13,7 +13,7 @@ const segments_to_list = 40_000
 // changes the curve's length by no more than it does all of the sides.
 const most_change_of_side = 1.5
 
-// Changes that are closer than this share of the height are one change, but for float rounding.
+// Changes that are closer than this share of the height are one change, but for noise.
 const tie_share = 1e-12
 
 // Returns the likeliest heights first. Those across the tolerance reach farther than the list of

@@ -1,12 +1,10 @@
 // Places the notch that meets the shoulder seam. It's marked on a cap that's already fitted, so it
 // has no say in the height.
 import ./arc_length
+import ./noise
 import ./refusal { Refusal, Seam }
 import ./request { Notches, Request, Shoulder }
 import ./spline { Point, Spline }
-
-// Notches that are closer than this share of the seam's length may only differ by rounding.
-const rounding_share = 1e-9
 
 // Returns none if the pattern doesn't ask for a shoulder notch.
 pub fn notch(request: Request, cap: Spline, cap_length: F64, armhole_length: F64) -> Point? {
@@ -51,8 +49,8 @@ pub fn notch(request: Request, cap: Spline, cap_length: F64, armhole_length: F64
 
 fn check_between(notches: Notches, seam: Seam, distance: F64, length: F64) {
   (front, back) = (notches.front, length - notches.back)
-  rounding = length.abs() * rounding_share
-  if not (front + rounding < distance < back - rounding) {
+  margin = length.abs() * noise.share
+  if not (front + margin < distance < back - margin) {
     fail Refusal.shoulder_outside(seam, distance, front, back)
   }
 }
