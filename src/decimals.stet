@@ -1,10 +1,20 @@
-// Rounds numbers to a count of decimal places, and writes them.
+// Rounds numbers, points and curves to a count of decimal places, and writes numbers.
+import ./spline { Point, Spline }
+
 pub type Places = Int where 0 <= it <= 6
 
 // Goes by the digits, since `round_to` multiplies first, which can turn a near tie into a tie.
 pub fn rounded(number: F64, places: Places) -> F64 {
   nearest = number.to_fixed(places).to_float() else panic("a result's number isn't finite")
   if nearest == 0 { 0.0 } else { nearest }  // This drops the sign of -0.
+}
+
+pub fn rounded_point(point: Point, places: Places) -> Point {
+  point.map(number => rounded(number, places))
+}
+
+pub fn rounded_curve(curve: Spline, places: Places) -> Spline {
+  Spline { points: curve.points.map(point => rounded_point(point, places)) }
 }
 
 // With no places, the number is written in full. Either way, the text reads back as the very number

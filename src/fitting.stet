@@ -7,7 +7,7 @@ import ./cap { Draft }
 import ./crossing
 import ./noise
 import ./refusal { Miss, Refusal, Seam }
-import ./request { Distance, HeightRange, Notches, Request }
+import ./request { Distance, Notches, Request }
 import ./search
 import ./shoulder
 import ./spline { Point, Spline }
@@ -28,7 +28,7 @@ pub data Fit {
 pub data Measured { cap: Spline, height: F64, length: Length, armhole: Length }
 
 // The search aims well inside the tolerance, which leaves room for its own quick measurements.
-const share_of_tolerance = 0.1
+pub const share_of_tolerance = 0.1
 
 type Fallback =
   | off_by(share: F64)  // The cap is too long by this share of the tolerance.
@@ -301,18 +301,8 @@ fn fallback_height(request: Request, armhole: Length, fallback: Fallback) -> F64
   }
 }
 
-// Returns allowed heights that span all of those at which the cap is within `margin` of the armhole
-// plus ease. They may span a little more, since finding them closely is slow on a large cap.
-pub fn heights_within(request: Request, armhole: Length, margin: F64) -> HeightRange {
-  (target, aim) = (request.target(armhole), margin * share_of_tolerance)
-  HeightRange {
-    min: height_for(request, target - margin - aim, aim),
-    max: height_for(request, target + margin + aim, aim),
-  }
-}
-
 // Returns the allowed height at which the cap comes nearest to the target length, or within `aim`.
-fn height_for(request: Request, target: F64, aim: F64) -> F64 {
+pub fn height_for(request: Request, target: F64, aim: F64) -> F64 {
   claim is_nearest(request, result, target, aim)
 
   draft = Draft(request.cap)

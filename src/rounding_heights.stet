@@ -1,4 +1,4 @@
-// Chooses the heights at which to round the draft, when its first fit won't do.
+// Chooses the heights at which to round the draft, if there's no fit or its rounding won't do.
 //
 // Each coordinate changes steadily with the height, so it rounds the same way until it passes a
 // half of the last place. One height between each of those changes and the next gives every cap.
@@ -22,10 +22,10 @@ fn heights_to_try(request: Request, armhole: Length, places: Places) -> List<F64
   claim every height in result { fitting.is_allowed(request, height) }
 
   most_change = most_change_of_side * F64(request.cap.points.size - 1) / F64(10).powi(places)
-  range = fitting.heights_within(request, armhole, request.tolerance + most_change)
+  range = heights_within(request, armhole, request.tolerance + most_change)
   likeliest = likeliest_height(request, armhole, range, places)
 
-  var across = evenly_across(fitting.heights_within(request, armhole, request.tolerance))
+  var across = evenly_across(heights_within(request, armhole, request.tolerance))
   var roundings = one_for_each_rounding(request.cap, range, likeliest, places)
   across.sort_by(height => (height - likeliest).abs())
   roundings.sort_by(height => (height - likeliest).abs())
@@ -33,6 +33,16 @@ fn heights_to_try(request: Request, armhole: Length, places: Places) -> List<F64
   var heights = [likeliest] + across + roundings
   heights.dedup()
   heights.filter(height => request.cap_height.min <= height <= request.cap_height.max)
+}
+
+// Returns allowed heights that span all of those at which the cap is within `margin` of the armhole
+// plus ease. They may span a little more, since finding them closely is slow on a large cap.
+fn heights_within(request: Request, armhole: Length, margin: F64) -> HeightRange {
+  (target, aim) = (request.target(armhole), margin * fitting.share_of_tolerance)
+  HeightRange {
+    min: fitting.height_for(request, target - margin - aim, aim),
+    max: fitting.height_for(request, target + margin + aim, aim),
+  }
 }
 
 // Goes by the rounded cap's length, which is well above the cap's own if it has many segments.

@@ -1,0 +1,27 @@
+// Quick checks, by rough measurements. They can rule a rounded cap out, but never accept one.
+part of rounding
+
+// Measuring to this share of the length takes a hundredth of the time of the closest measurement.
+const finest_rough_share = 1e-6
+
+// Rules out most caps without measuring them closely.
+fn is_plainly_spoiled(request: Request, armhole: Length, curve: Spline) -> Bool {
+  if is_plainly_off(request, armhole, curve) { return true }
+
+  length = arc_length.measure(curve, within: request.longest(armhole) * finest_rough_share)
+  check_shape(request, curve, length) catch _ { return true }
+  length.high <= request.notches.reach()
+}
+
+// Rounding makes a cap of many segments jagged, and so slow to measure closely. Rough bounds are
+// usually enough to show that it's too long or too short.
+fn is_plainly_off(request: Request, armhole: Length, curve: Spline) -> Bool {
+  claim if result { is_surely_off(request, armhole, curve) }
+
+  for share in [1e-2, 1e-4, finest_rough_share] {
+    length = arc_length.measure(curve, within: request.longest(armhole) * share)
+    if request.error_of(length, armhole).is_surely_beyond(request.tolerance) { return true }
+  }
+
+  false
+}
