@@ -21,7 +21,7 @@ pub type Refusal =
   | too_few_places(places: Places, harm: Harm)
   | rounded_sheet(places: Places, refusal: Refusal)
 
-// What rounding would do to a cap that fits.
+// The rule that a rounded cap breaks, whether or not the cap fitted before it was rounded.
 pub type Harm =
   | moves_end(Point)
   | misses_length(error: F64)

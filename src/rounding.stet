@@ -12,6 +12,7 @@ import ./noise
 import ./refusal { Harm, Refusal }
 import ./request { HeightRange, Request }
 import ./search
+import ./shoulder
 import ./spline { Point, Spline }
 
 // Checking a cap closely takes as long as all the rest of a fit. So the caps that get that far may
@@ -30,7 +31,7 @@ pub fn round(request: Request, exact: Fit, places: Places) -> Fit {
   }
 
   // If the fit survives rounding, it's the one that's used.
-  claim if checked(request, fitting.length_of_all(request.armhole), plain, places) succeeds {
+  claim if accept_as_fit(request, fitting.length_of_all(request.armhole), plain, places) succeeds {
     succeeds and identical(result.cap, plain)
   }
 
@@ -40,7 +41,7 @@ pub fn round(request: Request, exact: Fit, places: Places) -> Fit {
   }
 
   armhole = fitting.armhole_length(request.armhole)
-  checked(request, armhole, rounded_curve(exact.cap, places), places) catch harm {
+  accept_as_fit(request, armhole, rounded_curve(exact.cap, places), places) catch harm {
     at_another_height(request, armhole, places) else fail Refusal.too_few_places(places, harm)
   }
 }
@@ -53,16 +54,16 @@ pub fn round_despite(request: Request, refusal: Refusal, places: Places) -> Fit?
       and is_rounded_draft(request, fit.cap, places)
   }
 
-  if not refusal.is_for_one_cap() { return none }
-
-  // No two caps that fit have their shoulders farther apart than this.
-  leeway = 2 * request.tolerance
-  if refusal is :shoulder_outside(_, distance, front, back)
-      and not (front - leeway <= distance <= back + leeway) {
-    return none
-  }
-
+  if not may_another_cap_escape(request, refusal) { return none }
   at_another_height(request, fitting.armhole_length(request.armhole), places)
+}
+
+fn may_another_cap_escape(request: Request, refusal: Refusal) -> Bool {
+  match refusal {
+    :shoulder_outside(:cap, distance, front, back) =>
+      shoulder.may_another_cap_clear(request, distance, front, back)
+    else => refusal.is_for_one_cap()
+  }
 }
 
 fn at_another_height(request: Request, armhole: Length, places: Places) -> Fit? {
@@ -81,10 +82,10 @@ fn at_another_height(request: Request, armhole: Length, places: Places) -> Fit? 
     if tried.size >= max(segments_to_check / segment_count, 1) { break }
 
     curve = rounded_curve(draft.at(height), places)
-    if tried.has(curve) or is_plainly_spoiled(request, armhole, curve) { continue }
+    if tried.has(curve) or fails_rough_checks(request, armhole, curve) { continue }
 
     tried.push(curve)
-    return checked(request, armhole, curve, places) catch _ { continue }
+    return accept_as_fit(request, armhole, curve, places) catch _ { continue }
   }
 
   none

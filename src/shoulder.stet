@@ -1,5 +1,5 @@
-// Places the notch that meets the shoulder seam. It's marked on a cap that's already fitted, so it
-// has no say in the height.
+// Places the notch that meets the shoulder seam. It's marked once a height has been chosen. If it's
+// refused, that's final without --places, but with it the search goes on to other heights.
 import ./arc_length
 import ./noise
 import ./refusal { Refusal, Seam }
@@ -45,6 +45,14 @@ pub fn notch(request: Request, cap: Spline, cap_length: F64, armhole_length: F64
   point = arc_length.point_along(cap, along_cap)
     else panic("a shoulder that was checked is past the cap's end")
   point
+}
+
+// The shoulder was `distance` along one cap that fits, whose notches were at `front` and `back`.
+// Returns whether it could be between them on another.
+pub fn may_another_cap_clear(request: Request, distance: F64, front: F64, back: F64) -> Bool {
+  // No two caps that fit differ in length by more than this.
+  leeway = 2 * request.tolerance
+  front - leeway <= distance <= back + leeway
 }
 
 fn check_between(notches: Notches, seam: Seam, distance: F64, length: F64) {
