@@ -5,9 +5,11 @@
 import cli
 import io
 import system
-import ./answer
+import ./answer { SheetOrder }
 import ./decimals { Places }
 import ./pattern_file
+import ./request { Request }
+import ./sheet_file { Spared }
 import ./svg_file
 
 // Reshapes a sleeve cap to measure its armhole plus ease, and prints it as JSON.
@@ -30,46 +32,41 @@ fn report_error(exit_code: u8, message: Str) -> u8 {
   io.report(exit_code, "fit-cap: {system.unquoted_line(message)}")
 }
 
-// A drawing's path that can't be looked up isn't the pattern's, which was just read.
-fn would_overwrite_pattern(options: Options) -> Bool {
-  (some(pattern), some(svg)) = (options.file?.path(), options.svg?.path()) else return false
-  io.is_same_file(pattern, svg) catch _ { false }
+fn read_pattern(input: Path?) -> Request {
+  pattern_file.parse(io.reader_or_stdin(input).read_all())
 }
 
-// Only an ordinary file is read, since a pipe or a device may never end.
-fn holds_pattern(path: Path) -> Bool {
-  claim if succeeds and result {
-    any io.read(opened, _) returned contents {
-      opened == path and pattern_file.parse(contents) succeeds
-    }
-  }
+type NoSheetField {}
 
-  io.stat(path)?.kind == :file and pattern_file.is_valid(io.read(path))
+NoSheetField is Shown {
+  fn text(self) -> LogLine { `--svg needs a "sheet" field in the pattern` }
 }
 
-fn spare_pattern(options: Options) -> u8 {
-  report_error(
-    exit_bad_input,
-    if would_overwrite_pattern(options) {
-      "--svg names the pattern's own file"
-    } else {
-      "--svg names a file that holds a pattern"
-    },
-  )
+// Reads the pattern, and settles whether a sheet is wanted. All that it fails with is bad input.
+fn read_job(input: Path?, svg: Path?) -> (Request, SheetOrder?) {
+  path = svg else return (read_pattern(input), none)
+
+  // If the sheet's file can't be read, that's reported when it's time to save.
+  sheet_file.check_holds_no_pattern(path, input) catch io.Error(_) {}
+
+  request = read_pattern(input)
+  sheet = request.sheet else fail NoSheetField {}
+  sheet_file.check_is_not_input(path, input)
+  (request, SheetOrder { sheet, path })
 }
 
 fn main() -> u8 {
   // The answer is worked out once, for the pattern that was read and the options that were given.
-  claim before answer.work_out(request, places, asked) {
+  claim before answer.work_out(request, places, order) {
     any io.Reader.read_all(_, _) returned source {
       pattern_file.parse(source) returns parsed and identical(request, parsed)
     }
       and any cli.read<Options> returned given {
         places == given.places
           and if given.svg is none {
-            asked is none
+            order is none
           } else {
-            asked is not none and identical(asked, request.sheet)
+            order is some(asked) and identical(some(asked.sheet), request.sheet)
           }
       }
   }
@@ -89,8 +86,10 @@ fn main() -> u8 {
   // All that's saved is that answer's drawing, once, and only if it was asked for. So a refusal or
   // bad input leaves every file alone.
   claim before io.save(_, saved, _) {
-    any answer.work_out(_, _, asked) returned found {
-      asked is not none and found.drawing is some(drawn) and saved == svg_file.format(drawn).bytes
+    any answer.work_out(_, _, order) returned found {
+      order is not none
+        and found.sheet is some(drawn)
+        and saved == svg_file.format(drawn.drawing).bytes
     }
   }
 
@@ -126,8 +125,8 @@ fn main() -> u8 {
   claim after answer.work_out(_, _, _) returned _ {
     io.write_stdout called
       or io.save called
-      or (result == 2 and holds_pattern returned true)
-      or (result == 3 and holds_pattern failed _)
+      or (result == 2 and sheet_file.holds_pattern returned true)
+      or (result == 3 and sheet_file.holds_pattern failed _)
   }
 
   claim after io.save(_, _, _) returned _ { io.write_stdout called }
@@ -143,7 +142,7 @@ fn main() -> u8 {
   // other, or if the sheet's file holds a pattern.
   claim answer.work_out called
     or cli.read failed _
-    or (result == 2 and holds_pattern returned true)
+    or (result == 2 and sheet_file.holds_pattern returned true)
     or io.reader_or_stdin failed _
     or io.Reader.read_all failed _
     or pattern_file.parse failed _
@@ -153,34 +152,21 @@ fn main() -> u8 {
       and any pattern_file.parse returned request { request.sheet is none })
 
   options = cli.read<Options>("fit-cap") catch e { return cli.report(e) }
-
-  // If the sheet's file can't be read, that's reported when it's time to save.
-  if options.svg is some(file) and (holds_pattern(file.path()) catch _ { false }) {
-    return spare_pattern(options)
-  }
-
-  request = pattern_file.parse(io.reader_or_stdin(options.file?.path()).read_all()) catch e {
+  input = options.file?.path()
+  (request, order) = read_job(input, options.svg?.path()) catch e {
     return report_error(exit_bad_input, "{e}")
   }
 
-  if options.svg is not none and request.sheet is none {
-    return report_error(exit_bad_input, `--svg needs a "sheet" field in the pattern`)
-  }
-
-  if would_overwrite_pattern(options) { return spare_pattern(options) }
-
-  asked = if options.svg is none { none } else { request.sheet }
-  found = answer.work_out(request, options.places, asked) catch refusal {
+  found = answer.work_out(request, options.places, order) catch refusal {
     return report_error(exit_refused, "refused: {refusal.message()}")
   }
 
-  if options.svg is some(file) and found.drawing is some(drawn) {
-    {
-      // A pattern may have been put there while the input was read and fitted.
-      if holds_pattern(file.path()) { return spare_pattern(options) }
-      io.save(file.path(), svg_file.format(drawn))
-    } catch e {
-      return report_error(exit_output_lost, "the sheet wasn't saved: {e}")
+  if found.sheet is some(drawn) {
+    sheet_file.save(drawn.drawing, drawn.path, input) catch e {
+      return match e {
+        Spared(why) => report_error(exit_bad_input, "{why}")
+        io.Error(why) => report_error(exit_output_lost, "the sheet wasn't saved: {why}")
+      }
     }
   }
 
