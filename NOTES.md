@@ -68,7 +68,8 @@ The shoulder and the sheet:
 - A hollow whose mouth is no wider than twice the allowance is left out, however wide it is inside.
   A notch in there is still marked to the nearest point of the cutting line, even across the seam.
 - The sheet is one page, as large as the drawing needs. The notches' labels are inside the seam, so
-  they stay on the piece when it's cut out.
+  they stay on the piece when it's cut out. They don't shrink, so on a doll's sleeve they may be far
+  from their notches.
 - A sheet for a smooth cap of 100,000 segments takes under a second. One with as many sharp corners
   takes up to half a minute at 10 mm, and longer with a far wider allowance.
 - The sheet's file is looked at for a pattern before the input is read, and again just before it's
